@@ -1,0 +1,119 @@
+// Smooths one stroke's samples into short steps. A step depends only on the samples so far, so
+// it never has to be revised. Lengths are in pixels, and times are in milliseconds.
+import vectors { Vec2 }
+
+pub const max_steps = 256  // A longer jump takes longer steps, which bounds the size of a reply.
+
+const step_length = 4.0
+const touch_ms = 24.0  // how long the first touch counts for, so that a tap leaves a dot
+const smoothing_ms = 25.0
+const max_lag = 3.0
+
+// Samples that are closer than both of these are gathered into one step, since their own patches
+// would be too faint to draw.
+const min_step_length = 2.0
+const min_step_ms = 16
+
+pub type Point = Vec2<F64>
+pub type Coordinate = F64 where -1_000_000.0 <= it <= 1_000_000.0
+pub type Pressure = F64 where 0.0 <= it <= 1.0
+pub type Time = Int where it >= 0
+
+// What the tablet reports.
+pub data Sample { x: Coordinate, y: Coordinate, pressure: Pressure, time: Time }
+
+// Where the brush's handle has got to, and how long it took since the step before.
+pub data Step { position: Point, pressure: F64, speed: F64, ms: F64 }
+
+data Pose { position: Point, pressure: F64, time: Time }
+
+pub type Path {
+  smoothed: Pose,                // the latest sample, without its jitter
+  reached: Pose,                 // where the latest step ended
+  chord: Point = Vec2.zero(),    // the direction from the latest curve's start to its end
+  heading: Point = Vec2.zero(),  // the direction at that curve's end
+
+  // Speed is the ratio of these fading totals, so two samples may have the same time.
+  recent_distance: F64 = 0.0,
+  recent_ms: F64 = touch_ms,
+}
+
+pub data TimeWentBack {}
+
+fn Sample.position(self) -> Point { Vec2 { x: @x, y: @y } }
+
+// Returns the step in which the brush meets the paper.
+pub fn Sample.first_touch(self) -> Step {
+  Step { position: @position(), pressure: @pressure, speed: 0.0, ms: touch_ms }
+}
+
+pub fn Path.new(first: Sample) -> Path {
+  pose = Pose { position: first.position(), pressure: first.pressure, time: first.time }
+  Path { smoothed: pose, reached: pose }
+}
+
+// Returns the steps that take the handle on toward the sample.
+pub fn Path.advance(edit self, sample: Sample) -> List<Step> {
+  claim fails == (sample.time < (old self).smoothed.time)
+  claim if fails { identical(self, old self) } else { result.size <= max_steps }
+
+  if sample.time < @smoothed.time { fail TimeWentBack {} }
+  @smoothed = @smoothed.toward(sample)
+  distance = (@smoothed.position - @reached.position).length()
+  if distance < min_step_length and @smoothed.time - @reached.time < min_step_ms { return [] }
+
+  from = replace(edit @reached, @smoothed)
+  ms = F64(@reached.time - from.time)
+  speed = @measure_speed(distance, ms)
+  curve = @steer(from.position, @reached.position)
+  count = (distance / step_length).ceil().to_int_clamped(1, max_steps)
+  List.filled_by(count, index => {
+    part = F64(index + 1) / F64(count)
+    pressure = mix(from.pressure, @reached.pressure, part)
+    Step { position: curve.at(part), pressure, speed, ms: ms / F64(count) }
+  })
+}
+
+// Damps a small, quick movement, but never falls more than `max_lag` behind a large one.
+fn Pose.toward(self, sample: Sample) -> Pose {
+  distance = (sample.position() - @position).length()
+  kept = fading(F64(sample.time - @time)) * max_lag / (max_lag + distance)
+  Pose {
+    position: sample.position().mix(@position, kept),
+    pressure: mix(sample.pressure, @pressure, kept),
+    time: sample.time,
+  }
+}
+
+fn Path.measure_speed(edit self, distance: F64, ms: F64) -> F64 {
+  @recent_distance = @recent_distance * fading(ms) + distance
+  @recent_ms = @recent_ms * fading(ms) + ms
+  @recent_distance / @recent_ms
+}
+
+// Returns a curve that carries on from the previous one. A sharp turn is left as a corner.
+fn Path.steer(edit self, from: Point, to: Point) -> Curve {
+  chord = (to - from).normalize_or_zero()
+  is_corner = chord.dot(@chord) < 0.5
+  leaving = if is_corner { chord } else { @heading }
+
+  // On an arc, the end has turned past the chord by half the angle between two chords.
+  @heading = if is_corner { chord } else { (chord + (chord - @chord) * 0.5).normalize_or_zero() }
+  @chord = chord
+  reach = (to - from).length() / 3.0
+  Curve { from, pull_out: from + leaving * reach, pull_in: to - @heading * reach, to }
+}
+
+// A cubic Bézier curve.
+data Curve { from: Point, pull_out: Point, pull_in: Point, to: Point }
+
+fn Curve.at(self, part: F64) -> Point {
+  middle = @pull_out.mix(@pull_in, part)
+  early = @from.mix(@pull_out, part).mix(middle, part)
+  late = middle.mix(@pull_in.mix(@to, part), part)
+  early.mix(late, part)
+}
+
+fn fading(ms: F64) -> F64 { (-ms / smoothing_ms).exp() }
+
+pub fn mix(from: F64, to: F64, part: F64) -> F64 { from + (to - from) * part }

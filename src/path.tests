@@ -1,0 +1,41 @@
+fn at(x: F64, y: F64, time: Int) -> Sample { Sample { x, y, pressure: 0.5, time } }
+
+fn steps_through(samples: [Sample]) -> List<Step> {
+  var path = Path(samples[0]), steps = List<Step>()
+  for sample in samples[1..] { steps.append(path.advance(sample)) }
+  steps
+}
+
+test "a shaky line is steadied" {
+  samples = List.filled_by(100, i => at(F64(i), F64([0, 1, -1][i % 3]), 4 * i))
+  steps = steps_through(samples)
+  expect steps.size > 20
+  expect steps.all(step => step.position.y.abs() < 0.5)
+}
+
+test "twelve samples of a circle give a circle, and not a polygon" {
+  samples = List.filled_by(25, i => {
+    angle = F64(30 * i).to_radians()
+    at(200.0 * angle.cos(), 200.0 * angle.sin(), 30 * i)
+  })
+
+  // A polygon's sides would be nearly 7 pixels inside.
+  second_lap = steps_through(samples).last_items(300).map(step => step.position.length())
+  expect second_lap.all(radius => (radius - 200.0).abs() < 1.5)
+}
+
+test "the steps keep up with the stylus, and share out its time" (x: Coordinate, y: Coordinate) {
+  steps = steps_through([at(0.0, 0.0, 100), at(x, y, 120)])
+  expect (steps[steps.size - 1].position - at(x, y, 0).position()).length() < 3.0
+  expect (steps.sum(step => step.ms) - 20.0).abs() < 1e-9
+}
+
+test "samples with the same time have a finite speed" {
+  steps = steps_through([at(0.0, 0.0, 5), at(50.0, 0.0, 5), at(50.0, 0.0, 5), at(0.0, 0.0, 5)])
+  expect not steps.is_empty()
+  expect steps.all(step => 0.0 < step.speed < 10.0 and step.position.is_finite())
+}
+
+test "time can't go back, even between two steps" {
+  expect steps_through([at(0.0, 0.0, 5), at(0.0, 0.0, 7), at(0.0, 0.0, 6)]) fails TimeWentBack {}
+}
