@@ -1,0 +1,104 @@
+import ./path { Coordinate, Pressure, Time, TimeWentBack }
+
+fn dipped(units: Units = brush_capacity) -> Brush {
+  var brush = Brush()
+  _ = brush.apply(:dip(units))
+  brush
+}
+
+fn Brush.play(edit self, movements: [Movement]) -> List<Patch> {
+  var patches = List<Patch>()
+  for movement in movements { patches.append(@apply(movement)) }
+  patches
+}
+
+// What a full brush leaves.
+fn painted(movements: [Movement]) -> List<Patch> {
+  var brush = dipped()
+  brush.play(movements)
+}
+
+fn at(x: F64, y: F64, time: Time, pressure: Pressure = 0.8) -> Sample {
+  Sample { x, y, pressure, time }
+}
+
+// A stroke along the x axis from 0 to 400, with a sample every 20 pixels.
+fn line(ms_per_sample: Int = 40, pressure: Pressure = 0.8, start: Time = 0) -> List<Movement> {
+  List.filled_by(21, index => {
+    sample = at(F64(20 * index), 0.0, start + ms_per_sample * index, pressure)
+    if index == 0 { Movement.down(sample) } else { Movement.move(sample) }
+  })
+}
+
+fn ink_in(patches: [Patch]) -> Int { patches.sum(patch => patch.ink) }
+
+// How far the ink reaches from the x axis.
+fn reach(patches: [Patch]) -> F64 {
+  var farthest = 0.0
+  for patch in patches {
+    farthest = max(farthest, patch.shape.to.y.abs() + patch.shape.width / 2.0)
+  }
+
+  farthest
+}
+
+test "bristles spread under pressure" {
+  expect 0.5 < reach(painted(line(pressure: 0.05))) < 3.0
+  expect 8.0 < reach(painted(line(pressure: 0.5))) < 14.0
+  expect 18.0 < reach(painted(line(pressure: 1.0))) < 26.0
+}
+
+test "a tap leaves a dot" {
+  patches = painted([:down(at(0.0, 0.0, 0)), :lift])
+  expect patches.size == bristle_count
+  expect patches.all(patch => patch.shape.to.length() < 20.0)
+}
+
+test "there's no mark without ink, or without pressure" {
+  var dry = Brush()
+  expect dry.play(line()).is_empty()
+  expect painted(line(pressure: 0.0)).is_empty()
+}
+
+test "a hovering stylus leaves nothing, and the next stroke isn't joined to the last" {
+  var brush = dipped()
+  _ = brush.play(line())
+  expect brush.play([each(Movement.lift, Movement.dip(5)), :move(at(600.0, 0.0, 900))]).is_empty()
+  patches = brush.play([:down(at(900.0, 0.0, 1000)), :move(at(920.0, 0.0, 1040))])
+  expect not patches.is_empty() and patches.all(patch => patch.shape.from.x > 850.0)
+}
+
+test "a sample from the past is refused, and the stroke carries on as if it hadn't come" {
+  movements = line()
+  var brush = dipped()
+  first_half = brush.play(movements[..10])
+  expect brush.apply(:move(at(5.0, 500.0, 3))) fails TimeWentBack {}
+  expect first_half + brush.play(movements[10..]) == painted(movements)
+}
+
+test "any movements give patches that can be drawn, and the ink adds up" (movements: [Movement]) {
+  var brush = dipped(), on_paper = 0
+  for movement in movements {
+    patches = brush.apply(movement) catch TimeWentBack(_) { continue }
+    on_paper += ink_in(patches)
+    expect on_paper + brush.ink.left() == brush.ink.dipped
+    expect patches.all(patch => patch.shape.from.is_finite() and patch.shape.to.is_finite())
+    expect patches.all(patch => 0.2 < patch.shape.width < 30.0)
+  }
+}
+
+test "after a full dip, a stroke is the same whenever it's made" (earlier: [Movement], start: u32) {
+  var brush = dipped()
+  for movement in earlier {
+    _ = brush.apply(movement) catch TimeWentBack(_) {}
+  }
+
+  _ = brush.apply(:dip(brush_capacity))
+  expect brush.play(line(start: start)[..4]) == painted(line()[..4])
+}
+
+test "ink stays near a straight move, of any length" (x: Coordinate, y: Coordinate, time: Time) {
+  patches = painted([:down(at(0.0, 0.0, 0)), :move(at(x, y, time))])
+  expect patches.all(patch => min(x, 0.0) - 50.0 < patch.shape.to.x < max(x, 0.0) + 50.0)
+  expect patches.all(patch => min(y, 0.0) - 50.0 < patch.shape.to.y < max(y, 0.0) + 50.0)
+}
