@@ -1,5 +1,6 @@
 // These tests run the real main on a simulated network and clock.
-import server/scenarios { checkpoint, send_sigterm, wait, write_bytes }
+import tasks
+import server/scenarios { checkpoint, close, send_sigterm, wait, write_bytes }
 
 fn with_server(scenario: fn()) {
   scenarios.run(main, settings: ["--listen", "127.0.0.1:8090"], scenario)
@@ -15,6 +16,75 @@ test "each tablet dips its own brush" with scenarios {
     expect send("a", "dip 200\ndip 300\r\n") == "ink 200 0 200\nink 500 0 500\n"
     expect send("b", "dip\n") == "ink 1000000 0 1000000\n"
     expect send("a", "dip 0\n") == "ink 500 0 500\n"
+  })
+}
+
+const stroke_start = "dip\ndown 10 10 0.3 0\nmove 16 11 0.6 20\n"
+const stroke_end = "move 18 19 0.2 40\nlift\n"
+
+test "the ink in the patches that were sent, plus what's left, is what was dipped" with scenarios {
+  with_server(() => {
+    var on_paper = 0
+    lines = send("a", stroke_start + stroke_end)
+    for line in lines.lines() {
+      if line.words().list() is ["patch", _, _, _, _, _, _, units] {
+        on_paper += units.to_int() else panic("not a whole number")
+      } else {
+        expect line == "ink 1000000 {on_paper} {1_000_000 - on_paper}"
+      }
+    }
+
+    expect on_paper > 0 and lines.count("ink") == 5
+  })
+}
+
+test "a lifted brush leaves no mark, however hard the stylus says that it presses" with scenarios {
+  with_server(() => {
+    expect send("a", "dip 80\nmove 5 5 1 0\n") == "ink 80 0 80\nink 80 0 80\n"
+    expect send("a", stroke_start).contains("patch")
+    hover = send("a", "lift\nmove 90 90 1 500\nlift\n")
+    expect hover.lines().size == 3 and hover.count("ink") == 3
+  })
+}
+
+test "what comes later doesn't change the patches, even if it has already arrived" with scenarios {
+  with_server(() => {
+    so_far = send("a", stroke_start)
+    expect send("b", stroke_start + "move 0 0 1 21\n").starts_with(so_far)
+
+    // Nor does it matter when the bytes arrive, or where they're split.
+    expect send("a", stroke_end[..6]) == ""
+    wait(5s)
+    expect so_far + send("a", stroke_end[6..]) == send("c", stroke_start + stroke_end)
+  })
+}
+
+test "tablets that draw at once each get the stroke that they'd get alone" with scenarios {
+  with_server(() => {
+    alone = send("alone", stroke_start + stroke_end)
+    together = simulate(only: [], () => tasks.map_index(3, index => {
+      send("tablet-{index}", stroke_start) + send("tablet-{index}", stroke_end)
+    }))
+
+    expect together.all(reply => reply == alone)
+  })
+}
+
+test "a bad number is refused without spoiling the stroke" with scenarios {
+  with_server(() => {
+    so_far = send("a", stroke_start)
+    expect send("a", "move 99 99 1.2 30\n") == "error bad_pressure\n"
+    expect send("a", "move 99 99 1 19\n") == "error time_went_back\n"
+    expect send("a", "dip -1\n") == "error bad_units\n"
+    expect so_far + send("a", stroke_end) == send("b", stroke_start + stroke_end)
+  })
+}
+
+test "a tablet that reconnects gets a dry, lifted brush" with scenarios {
+  with_server(() => {
+    _ = send("a", stroke_start)
+    close("a")
+    expect send("a", stroke_end) == "ink 0 0 0\nink 0 0 0\n"
   })
 }
 

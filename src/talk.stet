@@ -2,42 +2,50 @@
 import net
 import tasks
 import server/listener
-import ./ink { Ink, Units, brush_capacity }
+import ./brush { Brush }
+import ./path { TimeWentBack }
+import ./protocol { Refusal }
 
 const max_line_size = 256
+const max_memory = 4 << 20  // room for the largest reply, as patches and as text
 
 pub const options: listener.Options = listener.Options {
   idle_timeout: 30m,  // A tablet lies unused between visitors.
   shutdown_timeout: 4s,
   files_per_connection: 0,
-  limits: tasks.Limits { cpu: :per_slice(10s), memory: 1 << 20 },
-}
-
-fn parse_dip(line: [u8]) -> Units? {
-  match (try line.utf8()).words().list() {
-    ["dip"] => brush_capacity
-    ["dip", units] => Units.of(try units.to_int())
-    else => none
-  }
+  memory_per_connection: max_memory,
+  limits: tasks.Limits { cpu: :per_slice(10s), memory: max_memory },
 }
 
 pub fn handle_connection(edit connection: listener.Connection) {
-  var ink = Ink()
+  var brush = Brush()
   loop {
     connection.mark_idle()  // A shutdown doesn't wait for a connection that is between requests.
     line = connection.read_line(max_line_size)
+    reply = answer(edit brush, line) catch refusal {
+      // A bad line closes the connection, since the client may be speaking some other protocol.
+      if refusal is :bad_line { return connection.send(refusal.line()) }
+      refusal.line()
+    }
 
-    // A bad line closes the connection, since the client may be speaking some other protocol.
-    ink.dip(parse_dip(line) else return connection.send("error bad_line\n"))
-    connection.send("ink {ink.dipped} {ink.laid} {ink.left()}\n")
+    connection.send(reply)
   }
+}
+
+fn answer(edit brush: Brush, line: [u8]) -> Text uses nothing {
+  // A line that's refused changes nothing.
+  claim if fails { identical(brush, old brush) }
+
+  movement = protocol.parse_movement(line)
+  patches = brush.apply(movement) catch TimeWentBack(_) { fail Refusal.time_went_back }
+  protocol.reply(patches, brush.ink)
 }
 
 // The listener calls this whenever a connection ends, unless handle_connection returned normally.
 pub fn send_goodbye(socket: net.Conn, reason: listener.EndReason) {
   match reason {
-    :full => _ = Net.write(socket, "error server_full\n")
-    :too_long => _ = Net.write(socket, "error bad_line\n")
+    :full => _ = Net.write(socket, Refusal.server_full.line())
+    :too_long => _ = Net.write(socket, Refusal.bad_line.line())
     :draining | :idle | :stopped(_) | :closed | :aborted => {}
   }
 }

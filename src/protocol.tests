@@ -1,0 +1,34 @@
+import ./patch { Shape }
+
+expect parse_movement("down 1.5 -2 0.25 7")
+  == :down(Sample { x: 1.5, y: -2.0, pressure: 0.25, time: 7 })
+
+expect parse_movement(" lift ") == :lift
+expect parse_movement("dip") == :dip(1_000_000)
+expect parse_movement("dip 12") == :dip(12)
+expect parse_movement("move 1 2 0.5") fails Refusal.bad_line
+expect parse_movement([0xff]) fails Refusal.bad_line
+
+test "any sample is read as it was written" (sample: Sample) {
+  expect parse_movement("move {sample.x} {sample.y} {sample.pressure} {sample.time}")
+    == :move(sample)
+}
+
+test "a number that's out of range is refused" {
+  position = each("1000000.01", "-1000001", "NaN", "inf", "1e999", "left")
+  expect parse_movement("move {position} 0 1 0") fails Refusal.bad_position
+  expect parse_movement("down 0 {position} 1 0") fails Refusal.bad_position
+  expect parse_movement("move 0 0 {each("-0.1", "1.001", "NaN")} 0") fails Refusal.bad_pressure
+
+  whole = each("-1", "1.5", "9223372036854775808")
+  expect parse_movement("move 0 0 1 {whole}") fails Refusal.bad_time
+  expect parse_movement("dip {whole}") fails Refusal.bad_units
+}
+
+test "a reply lists the patches, and then the account" {
+  var ink = Ink()
+  ink.dip(4000)
+  shape = Shape { from: Point { x: 1.0, y: -2.5 }, to: Point { x: 4.0, y: 1.5 }, width: 2.0 }
+  patch = Patch { shape, ink: ink.lay(0, 26) }
+  expect reply([patch], ink) == "patch 1.00 -2.50 4.00 1.50 2.00 160 26\nink 4000 26 3974\n"
+}
