@@ -1,4 +1,4 @@
-import ./path { Coordinate, Pressure, Time, TimeWentBack }
+import ./path { Coordinate, Point, Pressure, Time, TimeWentBack }
 
 fn dipped(units: Units = brush_capacity) -> Brush {
   var brush = Brush()
@@ -32,6 +32,12 @@ fn line(ms_per_sample: Int = 40, pressure: Pressure = 0.8, start: Time = 0) -> L
 
 fn ink_in(patches: [Patch]) -> Int { patches.sum(patch => patch.ink) }
 
+fn center(patches: [Patch]) -> Point {
+  var total = Point { x: 0.0, y: 0.0 }
+  for patch in patches { total += patch.shape.to }
+  total / F64(patches.size)
+}
+
 // How far the ink reaches from the x axis.
 fn reach(patches: [Patch]) -> F64 {
   var farthest = 0.0
@@ -46,6 +52,19 @@ test "bristles spread under pressure" {
   expect 0.5 < reach(painted(line(pressure: 0.05))) < 3.0
   expect 8.0 < reach(painted(line(pressure: 0.5))) < 14.0
   expect 18.0 < reach(painted(line(pressure: 1.0))) < 26.0
+}
+
+test "bristles trail behind the handle, and swing round after a turn" {
+  var brush = dipped()
+  before = center(brush.play(line()).last_items(bristle_count))
+  expect 380.0 < before.x < 392.0 and before.y.abs() < 3.0
+
+  // The handle turns a corner at (400, 0).
+  during = center(brush.apply(:move(at(400.0, 8.0, 840))).last_items(bristle_count))
+  expect during.x < 394.0 and during.y < 5.0
+
+  after = center(brush.apply(:move(at(400.0, 100.0, 1100))).last_items(bristle_count))
+  expect (after.x - 400.0).abs() < 3.0 and 80.0 < after.y < 92.0
 }
 
 test "a tap leaves a dot" {
