@@ -11,13 +11,19 @@ const belly_radius = 20.0
 
 const max_trail = 30.0  // how far the longest bristle bends behind the handle, at full pressure
 
-const wet_width = 0.45       // as a share of the bundle's radius
-const coats_per_pass = 0.45  // what a bristle wipes off, however fast it goes
+const wet_width = 0.5       // as a share of the bundle's radius
+const coats_per_pass = 0.8  // what a bristle wipes off, however fast it goes
+
+// A bristle that lingers bleeds outward, by half of `max_bleed` times its width in `bleed_ms`.
+const max_bleed = 1.9
+const bleed_ms = 600.0
+const pool_length = 8.0  // how far a bristle has to go to leave most of its pool behind
 
 pub type Bristle {
   seat: Point,  // its place in a bundle of radius 1
   bend: Point,  // where the bundle's center would be, if every bristle trailed as this one does
-  tip: Point,   // where it meets the paper
+  tip: Point,  // where it meets the paper
+  soak_ms: F64 = 0.0,  // how long it has been near there
 }
 
 // The paper that a bristle has just crossed, and the ink that this would take.
@@ -38,10 +44,24 @@ pub fn Bristle.drag(edit self, step: Step) -> Contact? {
   from = replace(edit @tip, @bend + @seat * radius)
   if step.pressure <= 0.0 { return none }
 
-  shape = Shape { from, to: @tip, width: radius * wet_width }
-  wanted = (shape.area() * coats_per_pass * units_per_coat).ceil()
+  distance = (@tip - from).length()
+  soaked_coats = @soak(distance, step.ms)
+  bleed = max_bleed * @soak_ms / (@soak_ms + bleed_ms)
+  shape = Shape { from, to: @tip, width: radius * wet_width * (1.0 + bleed) }
+  wiped = distance * shape.width * coats_per_pass
+  wanted = ((wiped + shape.area() * soaked_coats) * units_per_coat).ceil()
   Contact { shape, wanted: wanted.to_int(low: 0) else panic("a contact's size is finite") }
 }
+
+// Returns how many coats seep in during a step.
+fn Bristle.soak(edit self, distance: F64, ms: F64) -> F64 {
+  earlier_ms = @soak_ms * (-distance / pool_length).exp()
+  @soak_ms = earlier_ms + ms
+  coats_after(@soak_ms) - coats_after(earlier_ms)
+}
+
+// Paper drinks quickly at first, and ever more slowly as it gets wet.
+fn coats_after(ms: F64) -> F64 { 1.4 * (1.0 + ms / 24.0).ln() }
 
 // A bristle stays put until the handle pulls it taut, so it cuts inside a turn. The middle ones
 // are the longest, which draws the bundle out into a teardrop.

@@ -67,6 +67,21 @@ test "bristles trail behind the handle, and swing round after a turn" {
   expect (after.x - 400.0).abs() < 3.0 and 80.0 < after.y < 92.0
 }
 
+test "a slow stroke pools" {
+  slow = painted(line(ms_per_sample: 400))
+  steady = painted(line())
+  expect ink_in(slow) > 2 * ink_in(steady)
+  expect reach(slow) > reach(steady) + 1.0
+}
+
+test "a resting brush makes a growing blot, however often the tablet reports" {
+  touch = Movement.down(at(0.0, 0.0, 0))
+  once = painted([touch, :move(at(0.0, 0.0, 2000))])
+  often = painted([touch] + List.filled_by(500, i => Movement.move(at(0.0, 0.0, 4 * (i + 1)))))
+  expect reach(once) > reach(painted([touch])) + 4.0
+  expect (reach(once) - reach(often)).abs() < 1.0
+}
+
 test "a tap leaves a dot" {
   patches = painted([:down(at(0.0, 0.0, 0)), :lift])
   expect patches.size == bristle_count
