@@ -81,7 +81,7 @@ fn paint(edit bristles: [Bristle], edit ink: Ink, steps: [Step]) -> List<Patch> 
   var patches = List<Patch>()
   for step in steps {
     for index in 0..bristle_count {
-      contact = bristles[index].drag(step) else continue
+      contact = bristles[index].drag(step, ink.loads[index]) else continue
       given = ink.lay(index, contact.wanted)
       if given > 0 { patches.push(Patch { shape: contact.shape, ink: given }) }
     }

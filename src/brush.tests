@@ -48,6 +48,22 @@ fn reach(patches: [Patch]) -> F64 {
   farthest
 }
 
+// How many separate bands of ink cross the upright line at x.
+fn streaks_at(patches: [Patch], x: F64) -> Int {
+  crossing = patches.map(patch => patch.shape).filter(shape => shape.from.x <= x <= shape.to.x)
+  is_inked = List.filled_by(600, index => {
+    y = F64(index - 300) / 10.0
+    crossing.any(shape => (shape.to.y - y).abs() <= shape.width / 2.0)
+  })
+
+  var streaks = 0
+  for index in 1..is_inked.size {
+    if is_inked[index] and not is_inked[index - 1] { streaks += 1 }
+  }
+
+  streaks
+}
+
 test "bristles spread under pressure" {
   expect 0.5 < reach(painted(line(pressure: 0.05))) < 3.0
   expect 8.0 < reach(painted(line(pressure: 0.5))) < 14.0
@@ -80,6 +96,24 @@ test "a resting brush makes a growing blot, however often the tablet reports" {
   often = painted([touch] + List.filled_by(500, i => Movement.move(at(0.0, 0.0, 4 * (i + 1)))))
   expect reach(once) > reach(painted([touch])) + 4.0
   expect (reach(once) - reach(often)).abs() < 1.0
+}
+
+test "a fast stroke breaks into streaks, where a steady one is solid" {
+  steady = painted(line())
+  fast = painted(line(ms_per_sample: 6))
+  x = each(150.0, 250.0, 350.0)
+  expect streaks_at(steady, x) == 1
+  expect streaks_at(fast, x) >= 3
+  expect 3 * ink_in(fast) < ink_in(steady)
+}
+
+test "a brush that's low on ink streaks, runs dry, and is restored by a dip" {
+  var brush = dipped(50_000)
+  expect streaks_at(brush.play(line()), 300.0) >= 3
+  for _ in 0..12 { _ = brush.play(line()) }
+  expect brush.ink.left() == 0 and brush.ink.laid == 50_000
+  expect brush.play(line()).is_empty()
+  expect brush.play([Movement.dip(brush_capacity)] + line()) == painted(line())
 }
 
 test "a tap leaves a dot" {
