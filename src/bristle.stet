@@ -10,6 +10,8 @@ import ./path { Point, Step, mix }
 const tip_radius = 0.6
 const belly_radius = 20.0
 
+const min_pressure = 0.001  // Smoothed pressure only approaches 0, so less than this is no touch.
+
 const max_trail = 30.0  // how far the longest bristle bends behind the handle, at full pressure
 
 // A bristle's track, as a share of the bundle's radius. Wet tracks merge, and dry ones part.
@@ -59,7 +61,10 @@ pub fn Bristle.drag(edit self, step: Step, load: Load) -> Contact? {
   radius = spread(step.pressure)
   @trail(step)
   from = replace(edit @tip, @bend + @seat * radius)
-  if step.pressure <= 0.0 { return none }
+  if step.pressure < min_pressure {
+    @soak_ms = 0.0
+    return none
+  }
 
   distance = (@tip - from).length()
   soaked_coats = @soak(distance, step.ms)

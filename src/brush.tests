@@ -128,6 +128,17 @@ test "there's no mark without ink, or without pressure" {
   expect painted(line(pressure: 0.0)).is_empty()
 }
 
+test "a stroke that eases off to no pressure stops marking, and leaves its pool behind" {
+  var brush = dipped()
+  _ = brush.play([:down(at(0.0, 0.0, 0)), :move(at(0.0, 0.0, 2000))])
+  _ = brush.apply(:move(at(0.0, 0.0, 2200, pressure: 0.0)))
+  expect brush.play(line(pressure: 0.0, start: 2200)[1..]).is_empty()
+
+  pressed_again = brush.apply(:move(at(400.0, 0.0, 3040)))
+  expect not pressed_again.is_empty()
+  expect reach(pressed_again) < reach(painted(line()))
+}
+
 test "a hovering stylus leaves nothing, and the next stroke isn't joined to the last" {
   var brush = dipped()
   _ = brush.play(line())
