@@ -2,7 +2,9 @@
 import exec
 import net
 import settings
+import tasks
 import unix
+import server/listener
 
 fn main() {
   program = Env.get("PROGRAM") else panic("PROGRAM isn't set")
@@ -12,9 +14,25 @@ fn main() {
     else panic("the server didn't start")
   if Exec.stream(server, :output)?.next() is none { panic("the server didn't start") }
 
-  tablet = net.connect("127.0.0.1", port)
-  tablet.add("dip 5\n".bytes)
-  if (tablet.next() else []).utf8_lossy() != "ink 5 0 5\n" { panic("wrong reply") }
+  // A long, light, slow move makes every bristle mark in every step, with the longest numbers.
+  largest: List<Text> = ["dip", "down -1000000 -1000000 0.1 0", "move -999000 -999000 0.1 3000"]
+  alone = draw(port, largest)
+  if alone.count("patch") != 40 + 10_240 { panic("that wasn't the largest reply") }
+  is_same = tasks.map_index(50, _ => draw(port, largest) == alone)
+  if is_same.has(false) { panic("tablets that drew at once got different strokes") }
+
+  most = Int.max_value()
+  _ = draw(port, [
+    "dip {most}",
+    "down -1000000 -1000000 1 0",
+    "move 1000000 1000000 1 0",
+    "dip {most}",
+    "down 1000000 -1000000 1 0",
+    "move -1000000 1000000 1 {most}",
+  ])
+
+  // A minute of scribbling, at 250 samples a second.
+  _ = draw(port, List.filled_by(15_000, index => scribble(index)))
 
   // On Windows, :term is a kill.
   stopped = exec.stop(server, :term, 10s)
@@ -22,3 +40,44 @@ fn main() {
     panic("the server didn't stop cleanly")
   }
 }
+
+fn scribble(index: Int) -> Text {
+  angle = F64(index) / 100.0
+  sample = "{300.0 * angle.cos()} {200.0 * (1.7 * angle).sin()} {angle.sin().abs()} {4 * index}"
+  match index % 500 {
+    0 => "dip"
+    1 => "down {sample}"
+    else => "move {sample}"
+  }
+}
+
+// Sends the commands from a new tablet, checks the account after each, and returns the patches.
+fn draw(port: net.Port, commands: [Text]) -> Text {
+  socket = net.connect("127.0.0.1", port)
+  var connection = listener.wrap_outgoing(socket.id(), 60s)
+  var patches = "", on_paper = 0
+  for command in commands {
+    connection.send("{command}\n")
+    loop {
+      line = connection.read_line(100).utf8_lossy()
+      match line.words().list() {
+        ["patch", _, _, _, _, _, _, units] => {
+          on_paper += whole(units)
+          patches.add("{line}\n")
+        }
+        ["ink", dipped, laid, left] => {
+          if whole(laid) != on_paper or on_paper + whole(left) != whole(dipped) {
+            panic("the ink doesn't add up")
+          }
+
+          break
+        }
+        else => panic("unexpected reply")
+      }
+    }
+  }
+
+  patches
+}
+
+fn whole(word: Str) -> Int { word.to_int() else panic("not a whole number") }
