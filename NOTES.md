@@ -11,3 +11,14 @@
 4. The same movements, with the same ink in the brush, always give the same stroke.
 5. There's no mark without ink: a dry brush leaves nothing.
 6. Nobody else's tablet can affect my brush.
+
+## Other rules
+- Ink that doesn't fit in the brush stays in the well, and doesn't count as dipped.
+- A dip gives more to the emptier bristles. Ink never passes from one bristle to another.
+- A tap leaves a dot. A `down` during a stroke starts a new one, with no line between them.
+- `lift` has no time and draws nothing, so a pause before it pools only if a `move` reports the pause. Smoothing leaves the handle up to 5 pixels short of the last sample, and the bristles trail behind that.
+- Moves within 2 pixels and 16 ms of the last marks get no patches of their own, and count toward the next.
+- Two samples may have the same time, and a new stroke may start at any time.
+- A brush whose smoothed pressure is under 0.001 doesn't touch the paper.
+- A stroke's pattern of streaks depends on where it starts.
+- A connection that's silent for 30 minutes is closed.
