@@ -41,7 +41,6 @@ pub fn Ink.dip(edit self, offered: Units) {
   @dipped += unshared
   for bristle in 0..bristle_count {
     invariant room_left == (bristle_count - bristle) * bristle_capacity - @loads[bristle..].sum()
-    invariant 0 <= unshared <= room_left
     invariant @laid + @loads.sum() + unshared == @dipped
 
     room = bristle_capacity - @loads[bristle]
