@@ -97,11 +97,55 @@ test "a line that isn't a command closes the connection" with scenarios {
   })
 }
 
-test "a brush keeps its ink between visitors" with scenarios {
+test "a line may have 256 bytes besides its ending, and no more" with scenarios {
+  ending = each("\n", "\r\n")
+  with_server(() => {
+    expect send("a", "dip 7".pad_end(256) + ending) == "ink 7 0 7\n"
+    reply = write_bytes("a", "dip 7".pad_end(257) + ending, 1s)
+    expect reply.bytes() == "error bad_line\n" and reply.is_closed()
+  })
+}
+
+test "a brush keeps its ink between visitors, for 30 minutes of silence" with scenarios {
   with_server(() => {
     expect send("a", "dip 7\n") == "ink 7 0 7\n"
-    wait(29m)
+    wait(29m + 55s)
     expect send("a", "dip 1\n") == "ink 8 0 8\n"
+
+    // Each line starts the 30 minutes again.
+    wait(29m + 55s)
+    expect not write_bytes("a", "", 1s).is_closed()
+    wait(10s)
+    goodbye = write_bytes("a", "", 1s)
+    expect goodbye.is_closed() and goodbye.bytes().is_empty()
+  })
+}
+
+// The real server has as many places as fit in memory, which has no limit in a simulation.
+fn serve_two_tablets() -> u8 {
+  has_listened = listener.serve(
+    "127.0.0.1",
+    scenarios.port,
+    listener.Options { ..talk.options, max_connections: 2 },
+    _ => {},
+    connection => talk.handle_connection(edit connection),
+    talk.send_goodbye,
+  )
+  if has_listened { 0 } else { 1 }
+}
+
+test "a full server turns a newcomer away, and not a tablet that's in use" with scenarios {
+  scenarios.run(serve_two_tablets, () => {
+    whole = send("a", stroke_start + stroke_end)
+    so_far = send("b", stroke_start)
+    wait(1m)
+    refusal = write_bytes("newcomer", "dip 3\n", 10s)
+    expect refusal.bytes() == "error server_full\n" and refusal.is_closed()
+    expect so_far + send("b", stroke_end) == whole
+
+    close("a")
+    wait(5s)
+    expect send("latecomer", "dip 3\n") == "ink 3 0 3\n"
   })
 }
 
