@@ -14,7 +14,7 @@
 
 ## Other rules
 - Ink that doesn't fit in the brush stays in the well, and doesn't count as dipped.
-- A dip gives more to the emptier bristles. Ink never passes from one bristle to another.
+- A dip is shared in proportion to each bristle's room. Units that don't divide go toward the emptier bristles, so a bristle never gets less than a fuller one does. Ink never passes from one bristle to another.
 - A tap leaves a dot. A `down` during a stroke starts a new one, with no line between them.
 - `lift` has no time and draws nothing, so a pause before it pools only if a `move` reports the pause. Smoothing leaves the handle up to 5 pixels short of the last sample, and the bristles trail behind that.
 - Moves within 2 pixels and 16 ms of the last marks get no patches of their own, and count toward the next.

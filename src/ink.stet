@@ -1,4 +1,5 @@
 // The account of a brush's ink, in whole units. Only this module can add ink or take it away.
+import ./sharing { is_enough, share_out }
 
 pub const bristle_count = 40
 pub const bristle_capacity = 25_000
@@ -36,29 +37,63 @@ pub fn Ink.dip(edit self, offered: Units) {
   claim @loads.sum() == min((old @loads).sum() + offered, brush_capacity)
   claim @laid == old @laid
 
-  var room_left = brush_capacity - @left()
-  var unshared = min(offered, room_left)
-  @dipped += unshared
-  for bristle in 0..bristle_count {
-    invariant room_left == (bristle_count - bristle) * bristle_capacity - @loads[bristle..].sum()
-    invariant @laid + @loads.sum() + unshared == @dipped
+  // No bristle loses ink, so none passes from one to another.
+  claim every bristle in 0..bristle_count { @loads[bristle] >= (old @loads)[bristle] }
 
-    room = bristle_capacity - @loads[bristle]
-    share = fair_share(unshared, room, room_left)
-    @loads[bristle] += share
-    unshared -= share
-    room_left -= room
+  // A bristle never gets less than a fuller one does.
+  claim every emptier in 0..bristle_count {
+    every fuller in 0..bristle_count {
+      if (old @loads)[emptier] < (old @loads)[fuller] {
+        @loads[emptier] - (old @loads)[emptier] >= @loads[fuller] - (old @loads)[fuller]
+      }
+    }
   }
+
+  // Each gets at least its proportion of what was taken up, rounded down.
+  claim every bristle in 0..bristle_count {
+    is_enough(
+      @loads[bristle] - (old @loads)[bristle],
+      @dipped - old @dipped,
+      bristle_capacity - (old @loads)[bristle],
+      brush_capacity - (old @loads).sum(),
+    )
+  }
+
+  taken = min(offered, brush_capacity - @left())
+
+  // Shares are rounded down, and what's over is passed along, so the emptiest have to come last.
+  order = fullest_first(@loads)
+  shares = share_out(taken, order.map(bristle => bristle_capacity - @loads[bristle]))
+  for at, bristle in order {
+    invariant @loads.sum() == (old @loads).sum() + shares[..at].sum()
+    invariant every done in 0..at {
+      @loads[order[done]] == (old @loads)[order[done]] + shares[done]
+    }
+
+    invariant every later in at..bristle_count {
+      @loads[order[later]] == (old @loads)[order[later]]
+    }
+
+    @loads[bristle] += shares[at]
+  }
+
+  @dipped += taken
 }
 
-fn fair_share(units: Int, room: Int, total_room: Int) -> Int {
-  require 0 <= units <= total_room and 0 <= room <= total_room
+fn fullest_first(loads: [Load]) -> List<BristleIndex> {
+  proved require loads.size == bristle_count
+  claim result.size == bristle_count
+  claim every bristle in 0..bristle_count { result.has(bristle) }
+  claim result.sum(bristle => bristle_capacity - loads[bristle]) == brush_capacity - loads.sum()
+  claim every later in 0..bristle_count {
+    every earlier in 0..later {
+      result[earlier] != result[later] and loads[result[earlier]] >= loads[result[later]]
+    }
+  }
 
-  // The share fits this bristle, and what remains fits the others.
-  claim 0 <= result <= room
-  claim 0 <= units - result <= total_room - room
-
-  if room == 0 { 0 } else { units * room / total_room }
+  var order = List.filled_by(bristle_count, index => BristleIndex(index))
+  order.sort_by_int(bristle => -loads[bristle])
+  order
 }
 
 // Moves ink from a bristle to the paper, and returns how much the bristle could give.

@@ -23,3 +23,42 @@ test "a bristle runs dry while its neighbors are still wet" {
   expect ink.lay(7, 25) == 0
   expect ink.laid == 10 and ink.left() == 390
 }
+
+// A brush whose bristles hold these loads.
+fn holding(loads: [Load]) -> Ink {
+  var ink = Ink()
+  ink.dip(brush_capacity)
+  for index, load in loads { _ = ink.lay(index, bristle_capacity - load) }
+  ink
+}
+
+test "a dip into a used brush gives each bristle the same part of what it lacks" {
+  var ink = holding(List.filled_by(40, index => [5_000, 25_000, 0, 15_000][index % 4]))
+  ink.dip(110_000)  // a fifth of the room
+  expect ink.loads == List.filled_by(40, index => [9_000, 25_000, 5_000, 17_000][index % 4])
+}
+
+test "a unit that can't be shared goes to the emptiest bristle" {
+  emptiest = each(0, 17, 39)
+  var ink = holding(List.filled_by(40, index => if index == emptiest { 0 } else { 20_000 }))
+  ink.dip(1)
+  expect ink.loads[emptiest] == 1
+}
+
+test "many tiny dips wet the whole brush" {
+  var ink = Ink()
+  for _ in 0..400 { ink.dip(1) }
+  expect ink.loads.all(load => load == 10)
+}
+
+test "any dip favors the emptier bristles, and drains none" (loads: [Load; 40], offered: u16) {
+  var ink = holding(loads)
+  ink.dip(offered)
+  gains = List.filled_by(40, index => ink.loads[index] - loads[index])
+  expect gains.all(gain => gain >= 0)
+  for emptier in 0..40 {
+    for fuller in 0..40 {
+      if loads[emptier] < loads[fuller] { expect gains[emptier] >= gains[fuller] }
+    }
+  }
+}
