@@ -3,6 +3,7 @@ import ./bristle { Bristle }
 import ./ink { Ink, Units, bristle_count, brush_capacity }
 import ./patch { Patch }
 import ./path { Path, Sample, Step, max_steps }
+import ./track { has_followed, last_marks, marks }
 
 pub const max_patches = max_steps * bristle_count
 
@@ -10,6 +11,7 @@ pub type Movement = down(Sample) | move(Sample) | lift | dip(Units)
 
 // Each stroke starts with fresh bristles, so only the ink carries over from the one before.
 type Stroke { path: Path, bristles: List<Bristle> }
+  claim @bristles.size == bristle_count
 
 pub type Brush { pub readonly ink: Ink, stroke: Stroke? }
 
@@ -75,12 +77,35 @@ pub fn Brush.apply(edit self, movement: Movement) -> List<Patch> uses nothing {
 }
 
 fn paint(edit bristles: [Bristle], edit ink: Ink, steps: [Step]) -> List<Patch> {
+  proved require bristles.size == bristle_count
+
   claim ink.laid == old ink.laid + result.sum(patch => patch.ink) and ink.dipped == old ink.dipped
   claim result.all(patch => patch.ink > 0) and result.size <= steps.size * bristle_count
 
+  // Each bristle paints with its own ink, just as it would with no others beside it.
+  spec starts = old bristles
+  spec loads = (old ink).loads
+  claim identical(result, marks(starts, loads, steps))
+  claim every index in 0..bristle_count {
+    has_followed(bristles[index], ink.loads[index], starts[index], loads[index], steps)
+  }
+
   var patches = List<Patch>()
-  for step in steps {
+  for done, step in steps {
+    spec earlier = marks(starts, loads, steps[..done])
+
+    invariant identical(patches, earlier)
+    invariant every index in 0..bristle_count {
+      has_followed(bristles[index], ink.loads[index], starts[index], loads[index], steps[..done])
+    }
+
     for index in 0..bristle_count {
+      invariant identical(patches, earlier + last_marks(starts, loads, steps[..done + 1], index))
+      invariant every other in 0..bristle_count {
+        taken = steps[..if other < index { done + 1 } else { done }]
+        has_followed(bristles[other], ink.loads[other], starts[other], loads[other], taken)
+      }
+
       contact = bristles[index].drag(step, ink.loads[index]) else continue
       given = ink.lay(index, contact.wanted)
       if given > 0 { patches.push(Patch { shape: contact.shape, ink: given }) }

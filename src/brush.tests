@@ -1,3 +1,4 @@
+import ./ink { Load, bristle_capacity }
 import ./path { Coordinate, Point, Pressure, Time, TimeWentBack }
 
 fn dipped(units: Units = brush_capacity) -> Brush {
@@ -180,4 +181,39 @@ test "ink stays near a straight move, of any length" (x: Coordinate, y: Coordina
   patches = painted([:down(at(0.0, 0.0, 0)), :move(at(x, y, time))])
   expect patches.all(patch => min(x, 0.0) - 50.0 < patch.shape.to.x < max(x, 0.0) + 50.0)
   expect patches.all(patch => min(y, 0.0) - 50.0 < patch.shape.to.y < max(y, 0.0) + 50.0)
+}
+
+// A lifted brush whose bristles hold these loads.
+fn holding(loads: [Load]) -> Brush {
+  var brush = dipped()
+  for index, load in loads { _ = brush.ink.lay(index, bristle_capacity - load) }
+  brush
+}
+
+fn with_one_wet(wet: Int, load: Load) -> Brush {
+  holding(List.filled_by(bristle_count, index => if index == wet { load } else { 0 }))
+}
+
+test "the one wet bristle marks at its own place in the bundle" {
+  wet = each(0..bristle_count)
+  touch = at(0.0, 0.0, 0)
+  var brush = with_one_wet(wet, bristle_capacity), bristle = Bristle(wet, touch.first_touch())
+  contact = bristle.drag(touch.first_touch(), bristle_capacity) else panic("it's wet")
+  expect brush.apply(:down(touch)) == [Patch { shape: contact.shape, ink: contact.wanted }]
+  expect brush.ink.loads[wet] == bristle_capacity - contact.wanted
+}
+
+test "a brush paints what its bristles would each paint alone" (loads: [Load; 40]) {
+  movements = line()[..5]
+  var brush = holding(loads), count = 0
+  together = brush.play(movements)
+  for index, load in loads {
+    var single = with_one_wet(index, load)
+    alone = single.play(movements)
+    expect alone.all(patch => together.has(patch))
+    expect single.ink.left() == brush.ink.loads[index]
+    count += alone.size
+  }
+
+  expect together.size == count
 }
