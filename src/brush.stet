@@ -1,6 +1,8 @@
 // One tablet's brush, which turns each movement into patches.
+part repeatable
+
 import ./bristle { Bristle }
-import ./ink { Ink, Units, bristle_count, brush_capacity }
+import ./ink { Ink, Units, bristle_capacity, bristle_count, brush_capacity }
 import ./patch { Patch }
 import ./path { Path, Sample, Step, max_steps }
 import ./track { has_followed, last_marks, marks }
@@ -37,6 +39,20 @@ pub fn Brush.apply(edit self, movement: Movement) -> List<Patch> uses nothing {
     :dip(offered) => min(offered, brush_capacity - (old @ink).loads.sum())
     else => 0
   }
+
+  // Ink never passes between bristles: none loses any in a dip, and none gains any otherwise.
+  claim every index, load in @ink.loads {
+    earlier = (old @ink).loads[index]
+    if movement is :dip(_) { load >= earlier } else { load <= earlier }
+  }
+
+  // A full dip fills every bristle, so the next stroke owes nothing to the earlier ones.
+  claim if movement is :dip(offered) and offered >= brush_capacity {
+    every load in @ink.loads { load == bristle_capacity }
+  }
+
+  // A dry brush leaves nothing.
+  claim if succeeds and (old @ink).loads.sum() == 0 { result.is_empty() }
 
   // Only `down` puts the brush on the paper, and it stays there until it's lifted or dipped.
   claim @is_lifted() == match movement {

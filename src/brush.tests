@@ -1,4 +1,4 @@
-import ./ink { Load, bristle_capacity }
+import ./ink { Load }
 import ./path { Coordinate, Point, Pressure, Time, TimeWentBack }
 
 fn dipped(units: Units = brush_capacity) -> Brush {
@@ -216,4 +216,21 @@ test "a brush paints what its bristles would each paint alone" (loads: [Load; 40
   }
 
   expect together.size == count
+}
+
+test "a stroke depends on each bristle's ink, and not on how it came by it" (earlier: [Movement]) {
+  var used = dipped(600_000)
+  for movement in earlier {
+    _ = used.apply(movement) catch TimeWentBack(_) {}
+  }
+
+  // The used brush may be in the middle of a stroke, and at a later time.
+  var fresh = holding(used.ink.loads)
+  expect used.play(line()[..4]) == fresh.play(line()[..4])
+}
+
+test "brushes with the same total give different strokes, if their bristles hold it differently" {
+  var even = dipped(25_000), uneven = with_one_wet(0, 25_000)
+  expect even.ink.left() == uneven.ink.left()
+  expect even.play(line()) != uneven.play(line())
 }

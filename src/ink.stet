@@ -36,6 +36,9 @@ pub fn Ink.left(self) -> Int {
 pub fn Ink.dip(edit self, offered: Units) {
   claim @loads.sum() == min((old @loads).sum() + offered, brush_capacity)
   claim @laid == old @laid
+  claim if offered >= brush_capacity {
+    every load in @loads { load == bristle_capacity }
+  }
 
   // No bristle loses ink, so none passes from one to another.
   claim every bristle in 0..bristle_count { @loads[bristle] >= (old @loads)[bristle] }

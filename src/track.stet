@@ -9,6 +9,8 @@ spec data Track { bristle: Bristle, load: Load, mark: Patch? }
 
 // What a bristle does by itself, knowing nothing of the other bristles or their ink.
 spec fn alone(bristle: Bristle, load: Load, steps: [Step]) -> Track {
+  claim result.load <= load
+
   step = steps.last() else return Track { bristle, load, mark: none }
   earlier = alone(bristle, load, steps[..steps.size - 1])
   (moved, touch) = dragged(earlier.bristle, step, earlier.load) else return earlier

@@ -1,0 +1,44 @@
+// What a stroke depends on. That's a rule about two brushes, so it's claimed of a function that
+// draws with both. The server never calls it.
+part of brush
+
+// Draws the same stroke with any two brushes, whatever each has done before.
+pub fn draw_with_both(
+  take first: Brush,
+  take second: Brush,
+  start: Sample,
+  moves: [Sample],
+) -> ProofOnly<Bool> {
+  claim succeeds and result
+
+  spec began_alike =
+    range_list(0, bristle_count).map(index => first.ink.loads[index] == second.ink.loads[index])
+  spec is_same_ink = first.ink.loads == second.ink.loads
+  var first_patches = first.apply(:down(start)), second_patches = second.apply(:down(start))
+  for sample in moves {
+    invariant first.stroke is some(one)
+      and second.stroke is some(other)
+      and identical(one.path, other.path)
+      and every index in 0..bristle_count {
+        if began_alike[index] {
+          first.ink.loads[index] == second.ink.loads[index]
+            and identical(one.bristles[index], other.bristles[index])
+        }
+      }
+
+    invariant if is_same_ink { identical(first_patches, second_patches) }
+
+    first_patches.append(first.apply(:move(sample)) catch _ { [] })
+    second_patches.append(second.apply(:move(sample)) catch _ { [] })
+  }
+
+  // With the same ink in each bristle, they give the same patches.
+  spec is_repeated = not is_same_ink or identical(first_patches, second_patches)
+
+  // What a bristle spends doesn't depend on what the others hold.
+  spec is_own_ink = every index in 0..bristle_count {
+    if began_alike[index] { first.ink.loads[index] == second.ink.loads[index] }
+  }
+
+  proof_only(is_repeated and is_own_ink)
+}
