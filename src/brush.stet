@@ -25,6 +25,11 @@ pub fn Brush.new() -> Brush {
 
 pub fn Brush.is_lifted(self) -> Bool { @stroke is none }
 
+// Whether the time is before that of the latest sample in the stroke that's being drawn.
+pub spec fn Brush.is_past(self, time: Int) -> Bool {
+  @stroke is some(stroke) and time < stroke.path.latest_time()
+}
+
 // This may use no clock, random numbers or shared state, so the same movements give the same
 // patches.
 pub fn Brush.apply(edit self, movement: Movement) -> List<Patch> uses nothing {
@@ -63,6 +68,12 @@ pub fn Brush.apply(edit self, movement: Movement) -> List<Patch> uses nothing {
 
   // A lifted brush never leaves a mark.
   claim if @is_lifted() { succeeds and result.is_empty() }
+
+  // A movement is refused only if it goes back from the stroke's latest sample.
+  claim fails == (movement is :move(sample) and (old self).is_past(sample.time))
+  claim if succeeds and @stroke is some(stroke) {
+    movement is :down(sample) | :move(sample) and stroke.path.latest_time() == sample.time
+  }
 
   // A movement that's refused changes nothing.
   claim if fails { movement is :move(_) and identical(self, old self) }

@@ -48,14 +48,19 @@ pub fn Sample.first_touch(self) -> Step {
 }
 
 pub fn Path.new(first: Sample) -> Path {
+  claim result.latest_time() == first.time
+
   pose = Pose { position: first.position(), pressure: first.pressure, time: first.time }
   Path { smoothed: pose, reached: pose }
 }
 
+pub spec fn Path.latest_time(self) -> Time { @smoothed.time }
+
 // Returns the steps that take the handle on toward the sample.
 pub fn Path.advance(edit self, sample: Sample) -> List<Step> {
-  claim fails == (sample.time < (old self).smoothed.time)
+  claim fails == (sample.time < (old self).latest_time())
   claim if fails { identical(self, old self) } else { result.size <= max_steps }
+  claim if succeeds { @latest_time() == sample.time }
 
   if sample.time < @smoothed.time { fail TimeWentBack {} }
   @smoothed = @smoothed.toward(sample)

@@ -15,6 +15,14 @@ pub type Refusal =
   | server_full
 
 pub fn parse_movement(line: [u8]) -> Movement {
+  // A line is accepted just when it's well formed, and then it's read as it was written.
+  claim succeeds == (line.utf8() is some(text) and is_well_formed(text.words().list()))
+  claim if succeeds {
+    line.utf8() is some(text) and spells(text.words().list(), result)
+  }
+
+  claim not (fails :time_went_back or fails :server_full)
+
   text = line.utf8() else fail Refusal.bad_line
   match text.words().list() {
     ["down", x, y, pressure, time] => :down(parse_sample(x, y, pressure, time))
@@ -24,6 +32,46 @@ pub fn parse_movement(line: [u8]) -> Movement {
     ["dip", units] => :dip(parse_units(units) else fail Refusal.bad_units)
     else => fail Refusal.bad_line
   }
+}
+
+// The lines that README.md allows.
+spec fn is_well_formed(words: [Str]) -> Bool {
+  match words {
+    ["down" | "move", x, y, pressure, time] => {
+      is_between(x, -1_000_000.0, 1_000_000.0)
+        and is_between(y, -1_000_000.0, 1_000_000.0)
+        and is_between(pressure, 0.0, 1.0)
+        and is_whole(time)
+    }
+    ["lift"] | ["dip"] => true
+    ["dip", units] => is_whole(units)
+    else => false
+  }
+}
+
+spec fn is_between(word: Str, low: F64, high: F64) -> Bool {
+  word.to_float() is some(number) and low <= number <= high
+}
+
+spec fn is_whole(word: Str) -> Bool { word.to_int() is some(number) and number >= 0 }
+
+spec fn spells(words: [Str], movement: Movement) -> Bool {
+  match movement {
+    :down(sample) => spells_sample(words, "down", sample)
+    :move(sample) => spells_sample(words, "move", sample)
+    :lift => words is ["lift"]
+    :dip(units) => (words is ["dip"] and units == 1_000_000)
+      or (words is ["dip", word] and word.to_int() == units)
+  }
+}
+
+spec fn spells_sample(words: [Str], command: Str, sample: Sample) -> Bool {
+  words is [first, x, y, pressure, time]
+    and first == command
+    and x.to_float() == sample.x
+    and y.to_float() == sample.y
+    and pressure.to_float() == sample.pressure
+    and time.to_int() == sample.time
 }
 
 fn parse_sample(x: Str, y: Str, pressure: Str, time: Str) -> Sample {

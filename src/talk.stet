@@ -36,6 +36,18 @@ fn answer(edit brush: Brush, line: [u8]) -> Text uses nothing {
   // A line that's refused changes nothing.
   claim if fails { identical(brush, old brush) }
 
+  // A well-formed line is refused only if it's a `move` whose time goes back.
+  claim if protocol.parse_movement(line) returns movement {
+    if movement is :move(sample) and (old brush).is_past(sample.time) {
+      fails :time_went_back
+    } else {
+      succeeds
+    }
+  }
+
+  // Any other line gets the parser's refusal.
+  claim if protocol.parse_movement(line) fails refusal { fails reason and reason == refusal }
+
   movement = protocol.parse_movement(line)
   patches = brush.apply(movement) catch TimeWentBack(_) { fail Refusal.time_went_back }
   protocol.reply(patches, brush.ink)
