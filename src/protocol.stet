@@ -89,15 +89,27 @@ fn parse_time(word: Str) -> Time? { Time.of(try word.to_int()) }
 fn parse_units(word: Str) -> Units? { Units.of(try word.to_int()) }
 
 pub fn reply(patches: [Patch], ink: Ink) -> Text {
+  claim result.bytes == reply_bytes(patches, ink)
+
   var text = ""
   for patch in patches { text.add(patch_line(patch)) }
   text.add("ink {ink.dipped} {ink.laid} {ink.left()}\n")
   text
 }
 
+// A line for each patch, in order, and then the account.
+pub spec fn reply_bytes(patches: [Patch], ink: Ink) -> [u8] {
+  patches.flat_map(patch => patch_line(patch).bytes)
+    + "ink {ink.dipped} {ink.laid} {ink.dipped - ink.laid}\n".bytes
+}
+
 pub fn Refusal.line(self) -> Text { "error {@name}\n" }
 
 fn patch_line(patch: Patch) -> Text {
+  spec from = "{patch.shape.from.x.to_fixed(2)} {patch.shape.from.y.to_fixed(2)}"
+  spec to = "{patch.shape.to.x.to_fixed(2)} {patch.shape.to.y.to_fixed(2)}"
+  claim result == "patch {from} {to} {patch.shape.width.to_fixed(2)} {patch.shade()} {patch.ink}\n"
+
   ends = "{point_text(patch.shape.from)} {point_text(patch.shape.to)}"
   "patch {ends} {patch.shape.width.to_fixed(2)} {patch.shade()} {patch.ink}\n"
 }

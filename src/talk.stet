@@ -1,8 +1,9 @@
 // Handles one connection, which has a brush of its own: it reads each line, and sends the reply.
 import net
 import tasks
-import server/listener
-import ./brush { Brush }
+import server/listener { Connection }
+import ./brush { Brush, Movement }
+import ./patch { Patch }
 import ./path { TimeWentBack }
 import ./protocol { Refusal }
 
@@ -17,40 +18,81 @@ pub const options: listener.Options = listener.Options {
   limits: tasks.Limits { cpu: :per_slice(10s), memory: max_memory },
 }
 
-pub fn handle_connection(edit connection: listener.Connection) {
+data Reply { text: Text, is_last: Bool = false }
+
+pub fn handle_connection(edit connection: Connection) {
+  // Each line is answered once, before the next is read. So a reply can't depend on a later line,
+  // and nothing more is ever sent about an earlier one.
+  claim before Connection.read_line(_, _) {
+    Connection.read_line.calls.size == answer.calls.size == Connection.send.calls.size
+  }
+
+  claim before answer(_, line) {
+    last Connection.read_line returned received and line == received
+  }
+
+  claim before Connection.send(_, bytes) {
+    Connection.read_line.calls.size == answer.calls.size == Connection.send.calls.size + 1
+      and last answer returned reply
+      and bytes == reply.text.bytes
+  }
+
+  claim never uses network.io except [Connection.read_line, Connection.send]
+
+  // The brush starts dry and lifted, and nothing but this tablet's lines changes it.
+  claim before answer(given, _) {
+    if last answer(left, _) returned _ {
+      identical(given, left)
+    } else {
+      given.is_lifted() and given.ink.dipped == 0
+    }
+  }
+
   var brush = Brush()
   loop {
     connection.mark_idle()  // A shutdown doesn't wait for a connection that is between requests.
     line = connection.read_line(max_line_size)
-    reply = answer(edit brush, line) catch refusal {
-      // A bad line closes the connection, since the client may be speaking some other protocol.
-      if refusal is :bad_line { return connection.send(refusal.line()) }
-      refusal.line()
-    }
-
-    connection.send(reply)
+    reply = answer(edit brush, line)
+    connection.send(reply.text)
+    if reply.is_last { return }
   }
 }
 
-fn answer(edit brush: Brush, line: [u8]) -> Text uses nothing {
-  // A line that's refused changes nothing.
-  claim if fails { identical(brush, old brush) }
+fn answer(edit brush: Brush, line: [u8]) -> Reply uses nothing {
+  // A line that isn't well formed gets the parser's refusal, and changes nothing.
+  claim if protocol.parse_movement(line) fails refusal {
+    result.text == "error {refusal.name}\n" and identical(brush, old brush)
+  }
 
-  // A well-formed line is refused only if it's a `move` whose time goes back.
+  // Any other is refused only if it's a `move` whose time goes back. Otherwise it's applied once,
+  // and the reply is its patches and the account after it.
   claim if protocol.parse_movement(line) returns movement {
     if movement is :move(sample) and (old brush).is_past(sample.time) {
-      fails :time_went_back
+      result.text == "error time_went_back\n" and identical(brush, old brush)
     } else {
-      succeeds
+      applied(old brush, movement) returns (after, patches)
+        and identical(brush, after)
+        and result.text.bytes == protocol.reply_bytes(patches, after.ink)
     }
   }
 
-  // Any other line gets the parser's refusal.
-  claim if protocol.parse_movement(line) fails refusal { fails reason and reason == refusal }
+  claim result.is_last == (protocol.parse_movement(line) fails :bad_line)
 
-  movement = protocol.parse_movement(line)
-  patches = brush.apply(movement) catch TimeWentBack(_) { fail Refusal.time_went_back }
-  protocol.reply(patches, brush.ink)
+  movement = protocol.parse_movement(line) catch refusal { return refuse(refusal) }
+  patches = brush.apply(movement) catch TimeWentBack(_) { return refuse(:time_went_back) }
+  Reply { text: protocol.reply(patches, brush.ink) }
+}
+
+// A bad line closes the connection, since the client may be speaking some other protocol.
+fn refuse(refusal: Refusal) -> Reply {
+  Reply { text: refusal.line(), is_last: refusal is :bad_line }
+}
+
+// `apply` in a form that a claim can call.
+fn applied(brush: Brush, movement: Movement) -> (Brush, List<Patch>) {
+  var after = copy brush
+  patches = after.apply(movement)
+  (after, patches)
 }
 
 // The listener calls this whenever a connection ends, unless handle_connection returned normally.
