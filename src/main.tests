@@ -159,3 +159,106 @@ test "a shutdown doesn't wait for an idle tablet" with scenarios {
     expect elapsed_ms < 1000
   })
 }
+
+// Generated samples are nearly always far apart. These stay within one character, as a hand does.
+type Offset = Int where -12 <= it <= 12
+type Tenths = Int where 0 <= it <= 10
+type Delay = Int where -3 <= it <= 60
+data Nudge { dx: Offset, dy: Offset, pressure: Tenths, ms: Delay }
+type Gesture = down(Nudge) | moves([Nudge; 3]) | lift | dip(u16) | bad_number
+type Gestures = List<Gesture> where it.size <= 10
+
+// A line, and what README.md says that it does.
+data Command { line: Text, refusal: Text? = none, may_mark: Bool = false, offered: Int = 0 }
+
+type Hand { x: Int = 0, y: Int = 0, time: Int = 1000, stroke_time: Int? = none }
+
+fn Hand.advance(edit self, nudge: Nudge) -> Text {
+  @x += nudge.dx
+  @y += nudge.dy
+  @time += nudge.ms
+  "{@x} {@y} {F64(nudge.pressure) / 10.0} {@time}"
+}
+
+fn Hand.drag(edit self, nudge: Nudge) -> Command {
+  line = "move {@advance(nudge)}\n"
+  latest = @stroke_time else return Command { line }
+  if @time < latest { return Command { line, refusal: "time_went_back" } }
+  @stroke_time = @time
+  Command { line, may_mark: true }
+}
+
+fn Hand.make(edit self, gesture: Gesture) -> List<Command> {
+  match gesture {
+    :down(nudge) => {
+      line = "down {@advance(nudge)}\n"
+      @stroke_time = @time
+      [Command { line, may_mark: true }]
+    }
+    :moves(nudges) => nudges.map(nudge => @drag(nudge))
+    :lift => {
+      @stroke_time = none
+      [Command { line: "lift\n" }]
+    }
+    :dip(units) => {
+      @stroke_time = none
+      [Command { line: "dip {units}\n", offered: units }]
+    }
+    :bad_number => [Command { line: "down 0 0 2 0\n", refusal: "bad_pressure" }]
+  }
+}
+
+// Each session begins with a wet brush on the paper, so that most of them draw something.
+fn session(gestures: [Gesture]) -> List<Command> {
+  var hand = Hand {}, commands: List<Command> = [Command { line: "dip 900000\n", offered: 900_000 }]
+  commands.append(hand.make(:down(Nudge { dx: 0, dy: 0, pressure: 5, ms: 0 })))
+  for gesture in gestures { commands.append(hand.make(gesture)) }
+  commands
+}
+
+fn text_of(commands: [Command]) -> Text { commands.map(command => command.line).join("") }
+
+test "each line of any session gets the reply that it should" (gestures: Gestures) with scenarios {
+  with_server(() => {
+    var dipped = 0, on_paper = 0
+    for command in session(gestures) {
+      reply = send("a", command.line)
+      if command.refusal is some(refusal) {
+        expect reply == "error {refusal}\n"
+        continue
+      }
+
+      lines = reply.lines()
+      expect command.may_mark or lines.size == 1
+      for line in lines[..lines.size - 1] {
+        ["patch", _, _, _, _, _, _, units] = line.words().list() else panic("not a patch")
+        on_paper += units.to_int() else panic("not a whole number")
+      }
+
+      dipped = min(dipped + command.offered, on_paper + 1_000_000)
+      expect lines.last() == "ink {dipped} {on_paper} {dipped - on_paper}"
+    }
+  })
+}
+
+test "no later lines, pauses or other tablets change what any session was sent" (
+  gestures: Gestures,
+  later: Gestures,
+  cut: u16,
+) with scenarios {
+  commands = session(gestures)
+  longer = text_of(session(gestures + later))
+  with_server(() => {
+    var in_turn = ""
+    for command in commands { in_turn.add(send("in turn", command.line)) }
+    at_once = send("at once", longer)
+    expect at_once.starts_with(in_turn)
+
+    // Another tablet draws during a pause, which may be in the middle of a line.
+    split = cut % longer.size
+    before_pause = send("split", longer[..split])
+    _ = send("other", text_of(session(later)))
+    wait(1m)
+    expect before_pause + send("split", longer[split..]) == at_once
+  })
+}

@@ -32,7 +32,17 @@ fn main() {
   ])
 
   // A minute of scribbling, at 250 samples a second.
-  _ = draw(port, List.filled_by(15_000, index => scribble(index)))
+  minute = List.filled_by(15_000, index => scribble(index))
+  scribbled = draw(port, minute)
+  if not scribbled.starts_with(draw(port, minute[..7_250])) {
+    panic("a scribble that stopped halfway got different patches")
+  }
+
+  // It ends with a full dip and a stroke, which a new brush has to draw in just the same way.
+  last_stroke = draw(port, minute[14_500..])
+  if last_stroke.is_empty() or not scribbled.ends_with(last_stroke) {
+    panic("a well-used brush drew a different stroke")
+  }
 
   // On Windows, :term is a kill.
   stopped = exec.stop(server, :term, 10s)
