@@ -4,10 +4,10 @@ part repeatable
 import ./bristle { Bristle }
 import ./ink { Ink, Units, bristle_capacity, bristle_count, brush_capacity }
 import ./patch { Patch }
-import ./path { Path, Sample, Step, max_steps }
+import ./path { Path, Sample, Step }
 import ./track { has_followed, last_marks, marks }
 
-pub const max_patches = max_steps * bristle_count
+const max_patches = 10_240  // as README.md promises, so the claim holds path.stet to it
 
 pub type Movement = down(Sample) | move(Sample) | lift | dip(Units)
 

@@ -234,3 +234,31 @@ test "brushes with the same total give different strokes, if their bristles hold
   expect even.ink.left() == uneven.ink.left()
   expect even.play(line()) != uneven.play(line())
 }
+
+test "a wet stroke is about 50 pixels wide at full pressure" {
+  expect 22.5 < reach(painted(line(pressure: 1.0))) < 26.0
+}
+
+test "streaks begin at about 1,500 pixels a second" {
+  x = each(250.0, 350.0)
+  expect streaks_at(painted(line(ms_per_sample: 20)), x) == 1
+  expect streaks_at(painted(line(ms_per_sample: 11)), x) > 1
+}
+
+test "the lightest touch that marks is a pressure of 0.001" {
+  expect painted([:down(at(0.0, 0.0, 0, pressure: 0.00099))]).is_empty()
+  expect not painted([:down(at(0.0, 0.0, 0, pressure: 0.001))]).is_empty()
+}
+
+test "a `down` during a stroke starts a new one, at any time, with no line between them" {
+  var brush = dipped()
+  _ = brush.play(line(start: 5000))
+  patches = brush.play([:down(at(900.0, 0.0, 0)), :move(at(920.0, 0.0, 40))])
+  expect not patches.is_empty() and patches.all(patch => patch.shape.from.x > 850.0)
+}
+
+test "the same fast stroke streaks differently in another place" {
+  here = painted([:down(at(0.0, 0.0, 0)), :move(at(400.0, 0.0, 120))])
+  there = painted([:down(at(0.0, 64.0, 0)), :move(at(400.0, 64.0, 120))])
+  expect here.map(patch => patch.ink) != there.map(patch => patch.ink)
+}

@@ -39,3 +39,28 @@ test "samples with the same time have a finite speed" {
 test "time can't go back, even between two steps" {
   expect steps_through([at(0.0, 0.0, 5), at(0.0, 0.0, 7), at(0.0, 0.0, 6)]) fails TimeWentBack {}
 }
+
+test "a move within 2 pixels and 16 ms gets no step, and counts toward the next" {
+  var path = Path(at(0.0, 0.0, 100))
+  expect path.advance(at(0.0, 0.0, 115)).is_empty()
+  expect path.advance(at(0.0, 0.0, 116)).map(step => step.ms) == [16.0]
+
+  // Smoothing takes the handle 1.96 pixels toward the first of these, and 2.01 toward the second.
+  expect steps_through([at(0.0, 0.0, 0), at(3.6, 0.0, 0)]).is_empty()
+  expect steps_through([at(0.0, 0.0, 0), at(3.66, 0.0, 0)]).size == 1
+}
+
+test "the handle is always within 5 pixels of the stylus" (nudges: [(i8, i8, u8)]) {
+  var path = Path(at(0.0, 0.0, 0)), sample = at(0.0, 0.0, 0)
+  for (dx, dy, ms) in nudges {
+    sample = at(sample.x + F64(dx), sample.y + F64(dy), sample.time + ms)
+    _ = path.advance(sample)
+    expect (path.reached.position - sample.position()).length() < 5.0
+  }
+}
+
+test "it's within 5 pixels even after a jump, and a last move too short for a step" {
+  last = 500.0 + F64(each(0..100)) / 10.0
+  steps = steps_through([at(0.0, 0.0, 0), at(500.0, 0.0, 0), at(last, 0.0, 0)])
+  expect last - steps[steps.size - 1].position.x < 5.0
+}
