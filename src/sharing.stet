@@ -36,9 +36,7 @@ pub fn share_out(units: Int, rooms: [Int]) -> List<Int> {
 
     share = fair_share(unshared, room, room_left)
     proof rounding_favors_the_rest(units, rooms.sum(), unshared, room_left, room, share)
-    prove if at > 0 { shares[at - 1] <= share } by {
-      more_room_gets_more(unshared, room_left, rooms[at - 1], shares[at - 1], room, share)
-    }
+    prove if at > 0 { shares[at - 1] <= share }
 
     shares.push(share)
     unshared -= share
@@ -76,26 +74,6 @@ proof fn rounding_favors_the_rest(
   claim is_enough(share, units, room, total_room)
 
   if room_left > 0 {
-    prove (unshared - share) * room_left >= unshared * (room_left - room)
-    prove (unshared - share) * room_left * total_room >= unshared * (room_left - room) * total_room
     prove unshared * total_room * (room_left - room) >= units * room_left * (room_left - room)
-    prove (share + 1) * room_left * total_room > unshared * room * total_room
-    prove unshared * total_room * room >= units * room_left * room
   }
-}
-
-proof fn more_room_gets_more(
-  units: Int,
-  total_room: Int,
-  less_room: Int,
-  its_share: Int,
-  room: Int,
-  share: Int,
-) {
-  require units >= 0 and 0 <= its_share <= less_room <= room <= total_room and share >= 0
-  require its_share * total_room <= units * less_room and is_enough(share, units, room, total_room)
-
-  claim its_share <= share
-
-  prove units * less_room <= units * room
 }
