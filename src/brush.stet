@@ -2,7 +2,7 @@
 part repeatable
 
 import ./bristle { Bristle }
-import ./ink { Ink, Units, bristle_capacity, bristle_count, brush_capacity }
+import ./ink { Ink, Units, bristle_capacity, bristle_count, brush_capacity, is_shared_fairly }
 import ./patch { Patch }
 import ./path { Path, Sample, Step }
 import ./track { has_followed, last_marks, marks }
@@ -50,6 +50,8 @@ pub fn Brush.apply(edit self, movement: Movement) -> List<Patch> uses nothing {
     earlier = (old @ink).loads[index]
     if movement is :dip(_) { load >= earlier } else { load <= earlier }
   }
+
+  claim if movement is :dip(_) { is_shared_fairly((old @ink).loads, @ink.loads) }
 
   // A full dip fills every bristle, so the next stroke owes nothing to the earlier ones.
   claim if movement is :dip(offered) and offered >= brush_capacity {

@@ -42,31 +42,19 @@ pub fn Ink.dip(edit self, offered: Units) {
 
   // No bristle loses ink, so none passes from one to another.
   claim every bristle in 0..bristle_count { @loads[bristle] >= (old @loads)[bristle] }
-
-  // A bristle never gets less than a fuller one does.
-  claim every emptier in 0..bristle_count {
-    every fuller in 0..bristle_count {
-      if (old @loads)[emptier] < (old @loads)[fuller] {
-        @loads[emptier] - (old @loads)[emptier] >= @loads[fuller] - (old @loads)[fuller]
-      }
-    }
-  }
-
-  // Each gets at least its proportion of what was taken up, rounded down.
-  claim every bristle in 0..bristle_count {
-    is_enough(
-      @loads[bristle] - (old @loads)[bristle],
-      @dipped - old @dipped,
-      bristle_capacity - (old @loads)[bristle],
-      brush_capacity - (old @loads).sum(),
-    )
-  }
+  claim is_shared_fairly(old @loads, @loads)
 
   taken = min(offered, brush_capacity - @left())
 
   // Shares are rounded down, and what's over is passed along, so the emptiest have to come last.
   order = fullest_first(@loads)
   shares = share_out(taken, order.map(bristle => bristle_capacity - @loads[bristle]))
+
+  // Without this step, the claim about a full dip takes a long search.
+  prove if offered >= brush_capacity {
+    every at, bristle in order { @loads[bristle] + shares[at] == bristle_capacity }
+  }
+
   for at, bristle in order {
     invariant @loads.sum() == (old @loads).sum() + shares[..at].sum()
     invariant every done in 0..at {
@@ -81,6 +69,23 @@ pub fn Ink.dip(edit self, offered: Units) {
   }
 
   @dipped += taken
+}
+
+// Whether a dip gave each bristle at least its proportion, rounded down, and never less than it
+// gave a fuller one.
+pub spec fn is_shared_fairly(before: [Load], after: [Load]) -> Bool {
+  before.size == after.size and every bristle, load in before {
+    gain = after[bristle] - load
+    is_enough(
+      gain,
+      after.sum() - before.sum(),
+      bristle_capacity - load,
+      brush_capacity - before.sum(),
+    )
+      and every other, other_load in before {
+        if other_load > load { gain >= after[other] - other_load }
+      }
+  }
 }
 
 fn fullest_first(loads: [Load]) -> List<BristleIndex> {
