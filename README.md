@@ -39,15 +39,32 @@ The reply is up to 10,240 `patch` lines and then an `ink` line, or else one `err
 | `error bad_line` or `server_full` | The connection closes. A bad line isn't a command, or is over 256 bytes. |
 
 ## What's proved and what's tested
-Proved, for every movement that gets an answer:
+**Proved, of the ink and the marks:**
 - The ink laid down plus the ink left equals the ink dipped, and the ink laid down is exactly what the patches hold.
-- Only a dip adds ink, and it adds what was offered or what fits. Every patch holds some ink.
+- Only a dip adds ink, and it adds what was offered or what fits. Every patch holds some ink, and a dry brush leaves nothing.
+- A dip gives each bristle at least its proportion by room, rounded down, and never less than it gives a fuller one. A full dip fills them all.
+- Each bristle paints with its own ink, just as it would alone, and ink never passes from one to another.
 - A lifted brush leaves no mark, and only `down` puts it back on the paper.
-- A refused line changes nothing, and one movement gives at most 10,240 patches.
+- Two brushes with the same ink in each bristle give the same patches for the same `down` and moves, whatever they did before. The same LEFT isn't enough.
+- One movement gives at most 10,240 patches.
 
-The compiler also checks that a reply is worked out from the line and that tablet's brush alone, with no clock, outside randomness or shared state. So the same movements give the same stroke, whatever other tablets do.
+**Proved, of a connection:**
+- Its brush starts dry and lifted, and only its own lines change it.
+- Each line gets one reply, before the next is read. So a later line can't change a patch that was sent.
+- A well-formed line is read as it was written, and is refused only if it's a `move` that goes back in time within a stroke. Any other line is refused, and a refused line changes nothing.
+- The reply is just that movement's patches, in order, and then the account, or else one `error` line.
 
-Only tested: reading the lines and writing the replies, that later movements never change the patches that were sent, that a wet brush marks at all, and how strokes look. Arithmetic is checked for overflow at run time, where a failure would end just that connection.
+The compiler also checks that a reply is worked out from the line and that tablet's brush alone, with no clock, outside randomness or shared state. So the same lines on a new connection give the same replies, whatever other tablets do.
+
+**Where the proofs stop.** They cover the calls that return, from the line that the listener hands over to the bytes that it's given to send. They don't say that a connection stays open, and they leave it to Stet's library to read and write decimal numbers. They take a bristle's path, and how much ink it asks for, as bristle.stet and path.stet give them.
+
+**Only tested:**
+- That a wet brush marks at all, how strokes look, and each patch's shade.
+- Which error a malformed line gets.
+- The limits of 256 bytes and 30 minutes, when a connection closes, and shutting down. `server_full` is tested on a listener that has two places.
+- That replies arrive whole, however the lines are split or delayed, and with other tablets drawing.
+
+**Checked at run time:** that arithmetic doesn't overflow, and that a stroke's lengths are finite. A failure would end just that connection.
 
 ## The code
-In src/, talk.stet handles a connection, and protocol.stet its lines. brush.stet applies each movement: path.stet smooths it, bristle.stet says where each bristle goes and how much ink it asks for, ink.stet keeps the account, and patch.stet shades the result.
+In src/, talk.stet handles a connection, and protocol.stet its lines. brush.stet applies each movement: path.stet smooths it, bristle.stet says where each bristle goes and how much ink it asks for, ink.stet keeps the account, sharing.stet splits a dip, and patch.stet shades the result. track.stet and repeatable.stet are only there for the claims.
