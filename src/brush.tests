@@ -108,6 +108,12 @@ test "a fast stroke breaks into streaks, where a steady one is solid" {
   expect 3 * ink_in(fast) < ink_in(steady)
 }
 
+test "a flick streaks, even after a pause that one move reports" {
+  pause: List<Movement> = [:down(at(0.0, 0.0, 0)), :move(at(0.0, 0.0, 2000))]
+  flick = line(ms_per_sample: 6, start: 2000)[1..]
+  expect streaks_at(painted(pause + flick), each(150.0, 250.0, 350.0)) >= 3
+}
+
 test "a brush that's low on ink streaks, runs dry, and is restored by a dip" {
   var brush = dipped(50_000)
   expect streaks_at(brush.play(line()), 300.0) >= 3
