@@ -6,6 +6,20 @@ fn steps_through(samples: [Sample]) -> List<Step> {
   steps
 }
 
+// A move from wherever the stylus was. It may be a tremor, a jump or a long pause.
+data Nudge { dx: i8, dy: i8, pressure: Pressure, ms: u16 }
+
+fn wander(nudges: [Nudge]) -> List<Sample> {
+  var samples: List<Sample> = [at(0.0, 0.0, 0)]
+  for index, nudge in nudges {
+    from = samples[index]
+    to = at(from.x + F64(nudge.dx), from.y + F64(nudge.dy), from.time + nudge.ms)
+    samples.push(Sample { ..to, pressure: nudge.pressure })
+  }
+
+  samples
+}
+
 test "a shaky line is steadied" {
   samples = List.filled_by(100, i => at(F64(i), F64([0, 1, -1][i % 3]), 4 * i))
   steps = steps_through(samples)
@@ -34,6 +48,21 @@ test "samples with the same time have a finite speed" {
   steps = steps_through([at(0.0, 0.0, 5), at(50.0, 0.0, 5), at(50.0, 0.0, 5), at(0.0, 0.0, 5)])
   expect not steps.is_empty()
   expect steps.all(step => 0.0 < step.speed < 10.0 and step.position.is_finite())
+}
+
+test "the speed soon matches a steady pace, whatever came before" (earlier: [Nudge; 4]) {
+  pace = each(0.5, 3.0)
+  gap = each(4, 16, 60)
+  var samples = wander(earlier)
+  start = samples[earlier.size]
+  for ms in gap..=240 by gap {
+    samples.push(at(start.x + pace * F64(ms), start.y, start.time + ms))
+    if ms < 80 { continue }
+    steps = steps_through(samples)
+    speed = steps[steps.size - 1].speed
+    expect speed > 0.85 * pace
+    if ms == 240 { expect (speed - pace).abs() < 0.02 * pace }
+  }
 }
 
 test "time can't go back, even between two steps" {
