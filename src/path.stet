@@ -32,10 +32,7 @@ pub type Path {
   reached: Pose,                 // where the latest step ended
   chord: Point = Vec2.zero(),    // the direction from the latest curve's start to its end
   heading: Point = Vec2.zero(),  // the direction at that curve's end
-
-  // Speed is the ratio of these fading totals, so two samples may have the same time.
-  recent_distance: F64 = 0.0,
-  recent_ms: F64 = touch_ms,
+  speed: F64 = 0.0,              // a fading average
 }
 
 pub data TimeWentBack {}
@@ -69,13 +66,13 @@ pub fn Path.advance(edit self, sample: Sample) -> List<Step> {
 
   from = replace(edit @reached, @smoothed)
   ms = F64(@reached.time - from.time)
-  speed = @measure_speed(distance, ms)
+  @speed = speed_after(@speed, distance, ms)
   curve = @steer(from.position, @reached.position)
   count = (distance / step_length).ceil().to_int_clamped(1, max_steps)
   List.filled_by(count, index => {
     part = F64(index + 1) / F64(count)
     pressure = mix(from.pressure, @reached.pressure, part)
-    Step { position: curve.at(part), pressure, speed, ms: ms / F64(count) }
+    Step { position: curve.at(part), pressure, speed: @speed, ms: ms / F64(count) }
   })
 }
 
@@ -90,10 +87,9 @@ fn Pose.toward(self, sample: Sample) -> Pose {
   }
 }
 
-fn Path.measure_speed(edit self, distance: F64, ms: F64) -> F64 {
-  @recent_distance = @recent_distance * fading(ms) + distance
-  @recent_ms = @recent_ms * fading(ms) + ms
-  @recent_distance / @recent_ms
+// Two samples may have the same time. The average is then its limit as `ms` goes to 0.
+fn speed_after(speed: F64, distance: F64, ms: F64) -> F64 {
+  if ms == 0.0 { speed + distance / smoothing_ms } else { mix(distance / ms, speed, fading(ms)) }
 }
 
 // Returns a curve that carries on from the previous one. A sharp turn is left as a corner.
