@@ -27,6 +27,11 @@ test "a shaky line is steadied" {
   expect steps.all(step => step.position.y.abs() < 0.5)
 }
 
+test "a tremor of half a pixel doesn't bend the long move after it" {
+  steps = steps_through([at(0.0, 0.0, 0), at(0.3, 0.4, 20), at(400.0, 0.0, 820)])
+  for step in steps { expect step.position.y.abs() < 0.5 }
+}
+
 test "twelve samples of a circle give a circle, and not a polygon" {
   samples = List.filled_by(25, i => {
     angle = F64(30 * i).to_radians()
