@@ -32,6 +32,29 @@ test "a tremor of half a pixel doesn't bend the long move after it" {
   for step in steps { expect step.position.y.abs() < 0.5 }
 }
 
+fn distance_to_line(point: Point, from: Point, to: Point) -> F64 {
+  direction = (to - from).normalize_or_zero()
+  along = (point - from).dot(direction).clamp(0.0, (to - from).length())
+  (point - from - direction * along).length()
+}
+
+test "a turn swings no wider than the shorter of its two moves warrants" (nudges: [Nudge; 30]) {
+  samples = wander(nudges)
+  var path = Path(samples[0]), earlier_length = 0.0
+  for index in 1..samples.size {
+    (from, to) = (samples[index - 1].position(), samples[index].position())
+    length = (to - from).length()
+    steps = path.advance(samples[index])
+
+    // The handle's lag allows 5 pixels more, and a quarter of the 8 that it can add to a move.
+    for step in steps {
+      expect distance_to_line(step.position, from, to) < min(length, earlier_length) / 4.0 + 7.0
+    }
+
+    if not steps.is_empty() { earlier_length = length }
+  }
+}
+
 test "twelve samples of a circle give a circle, and not a polygon" {
   samples = List.filled_by(25, i => {
     angle = F64(30 * i).to_radians()
