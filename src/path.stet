@@ -30,7 +30,7 @@ data Pose { position: Point, pressure: F64, time: Time }
 pub type Path {
   smoothed: Pose,                // the latest sample, without its jitter
   reached: Pose,                 // where the latest step ended
-  chord: Point = Vec2.zero(),    // the direction from the latest curve's start to its end
+  chord: Point = Vec2.zero(),    // the line from the latest curve's start to its end
   heading: Point = Vec2.zero(),  // the direction at that curve's end
   speed: F64 = 0.0,              // a fading average
 }
@@ -94,14 +94,19 @@ fn speed_after(speed: F64, distance: F64, ms: F64) -> F64 {
 
 // Returns a curve that carries on from the previous one. A sharp turn is left as a corner.
 fn Path.steer(edit self, from: Point, to: Point) -> Curve {
-  chord = (to - from).normalize_or_zero()
-  is_corner = chord.dot(@chord) < 0.5
-  leaving = if is_corner { chord } else { @heading }
+  earlier = replace(edit @chord, to - from)
+  length = @chord.length()
+  direction = @chord.normalize_or_zero()
+  earlier_direction = earlier.normalize_or_zero()
+  is_corner = direction.dot(earlier_direction) < 0.5
+
+  // A short move may be just a tremor, so it bends a longer one only in proportion.
+  sway = if is_corner { 0.0 } else { min(earlier.length() / length, 1.0) }
+  leaving = direction.mix(@heading, sway)
 
   // On an arc, the end has turned past the chord by half the angle between two chords.
-  @heading = if is_corner { chord } else { (chord + (chord - @chord) * 0.5).normalize_or_zero() }
-  @chord = chord
-  reach = (to - from).length() / 3.0
+  @heading = (direction + (direction - earlier_direction) * (0.5 * sway)).normalize_or_zero()
+  reach = length / 3.0
   Curve { from, pull_out: from + leaving * reach, pull_in: to - @heading * reach, to }
 }
 
