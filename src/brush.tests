@@ -71,6 +71,18 @@ test "bristles spread under pressure" {
   expect 18.0 < reach(painted(line(pressure: 1.0))) < 26.0
 }
 
+test "a quick press or release holds for the long move after it" {
+  (first, then) = each((0.0, 0.8), (0.8, 0.0))
+  patches = painted([
+    :down(at(0.0, 0.0, 0, first)),
+    :move(at(0.0, 0.0, 8, then)),
+    :move(at(400.0, 0.0, 808, then)),
+  ])
+
+  middle = patches.filter(patch => 120.0 < patch.shape.to.x < 200.0)
+  expect if then == 0.0 { middle.is_empty() } else { reach(middle) > 18.0 }
+}
+
 test "bristles trail behind the handle, and swing round after a turn" {
   var brush = dipped()
   before = center(brush.play(line()).last_items(bristle_count))
