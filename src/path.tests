@@ -78,6 +78,20 @@ test "samples with the same time have a finite speed" {
   expect steps.all(step => 0.0 < step.speed < 10.0 and step.position.is_finite())
 }
 
+test "the pressure soon matches the stylus's, whatever came before" (nudges: [Nudge; 30]) {
+  samples = wander(nudges)
+  var path = Path(samples[0])
+  for index in 1..samples.size {
+    (from, to) = (samples[index - 1], samples[index])
+    for step in path.advance(to) {
+      gone = (step.position - from.position()).length()
+      if gone < 50.0 { continue }
+      part = gone / (to.position() - from.position()).length()
+      expect (step.pressure - mix(from.pressure, to.pressure, part)).abs() < 0.2
+    }
+  }
+}
+
 test "the speed soon matches a steady pace, whatever came before" (earlier: [Nudge; 4]) {
   pace = each(0.5, 3.0)
   gap = each(4, 16, 60)
