@@ -28,6 +28,7 @@ pub data Step { position: Point, pressure: F64, speed: F64, ms: F64 }
 data Pose { position: Point, pressure: F64, time: Time }
 
 pub type Path {
+  reported: Pressure,            // the latest sample's own pressure
   smoothed: Pose,                // the latest sample, without its jitter
   reached: Pose,                 // where the latest step ended
   chord: Point = Vec2.zero(),    // the line from the latest curve's start to its end
@@ -48,7 +49,7 @@ pub fn Path.new(first: Sample) -> Path {
   claim result.latest_time() == first.time
 
   pose = Pose { position: first.position(), pressure: first.pressure, time: first.time }
-  Path { smoothed: pose, reached: pose }
+  Path { reported: first.pressure, smoothed: pose, reached: pose }
 }
 
 pub spec fn Path.latest_time(self) -> Time { @smoothed.time }
@@ -60,6 +61,7 @@ pub fn Path.advance(edit self, sample: Sample) -> List<Step> {
   claim if succeeds { @latest_time() == sample.time }
 
   if sample.time < @smoothed.time { fail TimeWentBack {} }
+  reported = replace(edit @reported, sample.pressure)
   @smoothed = @smoothed.toward(sample)
   distance = (@smoothed.position - @reached.position).length()
   if distance < min_step_length and @smoothed.time - @reached.time < min_step_ms { return [] }
@@ -71,15 +73,21 @@ pub fn Path.advance(edit self, sample: Sample) -> List<Step> {
   count = (distance / step_length).ceil().to_int_clamped(1, max_steps)
   List.filled_by(count, index => {
     part = F64(index + 1) / F64(count)
-    pressure = mix(from.pressure, @reached.pressure, part)
+
+    // The pressure that smoothing held back catches up early, however long the move is.
+    caught_up = mix(reported, from.pressure, lag(part * distance, part * ms))
+    pressure = mix(caught_up, @reached.pressure, part)
     Step { position: curve.at(part), pressure, speed: @speed, ms: ms / F64(count) }
   })
 }
 
-// Damps a small, quick movement, but never falls more than `max_lag` behind a large one.
+// The share of a change that smoothing holds back. It damps a small, quick movement, but never
+// falls more than `max_lag` behind a large one.
+fn lag(distance: F64, ms: F64) -> F64 { fading(ms) * max_lag / (max_lag + distance) }
+
 fn Pose.toward(self, sample: Sample) -> Pose {
   distance = (sample.position() - @position).length()
-  kept = fading(F64(sample.time - @time)) * max_lag / (max_lag + distance)
+  kept = lag(distance, F64(sample.time - @time))
   Pose {
     position: sample.position().mix(@position, kept),
     pressure: mix(sample.pressure, @pressure, kept),
