@@ -111,6 +111,24 @@ test "a resting brush makes a growing blot, however often the tablet reports" {
   expect (reach(once) - reach(often)).abs() < 1.0
 }
 
+// The ink that a brush lays while its pressure changes in one place, as reported in `count` moves.
+fn ink_in_place(from: Pressure, to: Pressure, ms: Time, count: Int = 1) -> Int {
+  moves = List.filled_by(count, index => {
+    pressure = path.mix(from, to, F64(index + 1) / F64(count))
+    Movement.move(at(0.0, 0.0, ms * (index + 1) / count, pressure))
+  })
+
+  ink_in(painted([Movement.down(at(0.0, 0.0, 0, from))] + moves))
+}
+
+test "a slow press takes less ink than pressing hard for all that time" {
+  expect ink_in_place(0.0, 0.8, 2000) < ink_in_place(0.8, 0.8, 2000)
+}
+
+test "a slow release pools" {
+  expect ink_in_place(0.8, 0.0, 2000) > 3 * ink_in(painted([:down(at(0.0, 0.0, 0))]))
+}
+
 test "a fast stroke breaks into streaks, where a steady one is solid" {
   steady = painted(line())
   fast = painted(line(ms_per_sample: 6))
