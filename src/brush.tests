@@ -129,6 +129,21 @@ test "a slow release pools" {
   expect ink_in_place(0.8, 0.0, 2000) > 3 * ink_in(painted([:down(at(0.0, 0.0, 0))]))
 }
 
+test "a slow press or release in one move takes from half to twice its ink in twenty" (
+  from: Pressure,
+  to: Pressure,
+  extra_ms: u16,
+) {
+  ms = 500 + Int(extra_ms)
+  once = ink_in_place(from, to, ms)
+  often = ink_in_place(from, to, ms, count: 20)
+
+  // Even a plain rest takes more in one move, which soaks the whole of its final pool. The lightest
+  // touches take so little that rounding matters.
+  expect once < 2 * often + 2000
+  expect often < 2 * once + 2000
+}
+
 test "a fast stroke breaks into streaks, where a steady one is solid" {
   steady = painted(line())
   fast = painted(line(ms_per_sample: 6))
