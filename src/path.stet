@@ -5,6 +5,7 @@ import vectors { Vec2 }
 pub const max_steps = 256  // A longer jump takes longer steps, which bounds the size of a reply.
 
 const step_length = 4.0
+const step_pressure = 0.02
 const touch_ms = 24.0  // how long the first touch counts for, so that a tap leaves a dot
 const smoothing_ms = 25.0
 const max_lag = 3.0
@@ -70,7 +71,7 @@ pub fn Path.advance(edit self, sample: Sample) -> List<Step> {
   ms = F64(@reached.time - from.time)
   @speed = speed_after(@speed, distance, ms)
   curve = @steer(from.position, @reached.position)
-  count = (distance / step_length).ceil().to_int_clamped(1, max_steps)
+  count = step_count(distance, @reached.pressure - from.pressure, ms)
   List.filled_by(count, index => {
     part = F64(index + 1) / F64(count)
 
@@ -79,6 +80,12 @@ pub fn Path.advance(edit self, sample: Sample) -> List<Step> {
     pressure = mix(caught_up, @reached.pressure, part)
     Step { position: curve.at(part), pressure, speed: @speed, ms: ms / F64(count) }
   })
+}
+
+// A slow change of pressure takes steps too, even in one place.
+fn step_count(distance: F64, pressure_change: F64, ms: F64) -> Int {
+  for_pressure = min(pressure_change.abs() / step_pressure, ms / F64(min_step_ms))
+  max(distance / step_length, for_pressure).ceil().to_int_clamped(1, max_steps)
 }
 
 // The share of a change that smoothing holds back. It damps a small, quick movement, but never
