@@ -37,6 +37,13 @@ pub fn handle_connection(edit connection: Connection) {
       and bytes == reply.text.bytes
   }
 
+  // This hangs up only for a bad line, and answers that one too.
+  claim if succeeds {
+    Connection.read_line.calls.size == Connection.send.calls.size
+      and last answer returned reply
+      and reply.is_last
+  }
+
   claim never uses network.io except [Connection.read_line, Connection.send]
 
   // The brush starts dry and lifted, and nothing but this tablet's lines changes it.
