@@ -23,6 +23,9 @@ pub fn parse_movement(line: [u8]) -> Movement {
 
   claim not (fails :time_went_back or fails :server_full)
 
+  // A bad line costs the tablet its brush, so a command with a bad number never counts as one.
+  claim (fails :bad_line) != (line.utf8() is some(text) and is_command(text.words().list()))
+
   text = line.utf8() else fail Refusal.bad_line
   match text.words().list() {
     ["down", x, y, pressure, time] => :down(parse_sample(x, y, pressure, time))
@@ -32,6 +35,10 @@ pub fn parse_movement(line: [u8]) -> Movement {
     ["dip", units] => :dip(parse_units(units) else fail Refusal.bad_units)
     else => fail Refusal.bad_line
   }
+}
+
+spec fn is_command(words: [Str]) -> Bool {
+  words is ["down" | "move", _, _, _, _] | ["lift"] | ["dip"] | ["dip", _]
 }
 
 // The lines that README.md allows.
