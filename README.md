@@ -52,15 +52,17 @@ The reply is up to 10,240 `patch` lines and then an `ink` line, or else one `err
 - Its brush starts dry and lifted, and only its own lines change it.
 - Each line gets one reply, before the next is read. So a later line can't change a patch that was sent.
 - A well-formed line is read as it was written, and is refused only if it's a `move` that goes back in time within a stroke. Any other line is refused, and a refused line changes nothing.
+- A line that isn't a command is answered before the server hangs up. A bad number in a command never makes it hang up.
 - The reply is just that movement's patches, in order, and then the account, or else one `error` line.
 
 The compiler also checks that a reply is worked out from the line and that tablet's brush alone, with no clock, outside randomness or shared state. So the same lines on a new connection give the same replies, whatever other tablets do.
 
-**Where the proofs stop.** They cover the calls that return, from the line that the listener hands over to the bytes that it's given to send. They don't say that a connection stays open, and they leave it to Stet's library to read and write decimal numbers. They take a bristle's path, and how much ink it asks for, as bristle.stet and path.stet give them.
+**Where the proofs stop.** They cover the calls that return, from the line that the listener hands over to the bytes that it's given to send. They don't say that a connection stays open, and they leave it to Stet's library to read and write decimal numbers. They take a bristle's path, and how much ink it asks for, as bristle.stet and path.stet give them. They don't say that every step of the path is painted.
 
 **Only tested:**
 - That a wet brush marks at all, how strokes look, and each patch's shade.
-- Which error a malformed line gets.
+- That the brush follows the stylus's path, pressure and speed, after pauses, tremors and jumps too.
+- Which error a bad number gets.
 - The limits of 256 bytes and 30 minutes, when a connection closes, and shutting down. `server_full` is tested on a listener that has two places.
 - That replies arrive whole, however the lines are split or delayed, and with other tablets drawing.
 
