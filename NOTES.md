@@ -1,21 +1,20 @@
 # Notes
 
 ## Open questions
-- SPEC.md has marks for lifting and dipping, but doesn't say what puts the brush back on the paper. Here that takes a mark of its own, `down`, so a hovering stylus that reports some pressure can't draw.
-- Should the paper be kept, or shown on a second screen? Here it isn't: each connection has its own brush, which ends with it, and the tablet keeps the patches.
-- SPEC.md says that the same movements always give the same stroke, and also that bristles run dry. Here the movements include those since the last full dip. Two brushes that report the same LEFT can give different strokes, since their bristles may hold it differently.
-- Should `lift` finish the stroke? Here it draws nothing, since a lifted brush never marks. So the last few pixels are lost, and a tap that goes down with no pressure and lifts within 16 ms leaves no dot. It could instead return the patches that are still due.
-- Should a brush outlive its connection? Here a tablet that loses its Wi-Fi comes back dry, and its old connection may keep a place for 30 minutes.
-- Is the stall's network trusted? Here one machine on it can take every place, and later tablets get `server_full`. A limit for each address would stop that, but would also hold back tablets that share one.
+- Should a dead connection let go of its sheet sooner? Here a sheet is held until the server sees its connection close, which takes 30 minutes if a tablet just vanishes. `resume` works meanwhile, but 32 such sheets make `new` get `no_room`.
 
 ## Rules that must always hold
-1. The ink in the patches that I was sent, plus the ink left in my brush, equals the ink that I dipped, in whole units.
+1. The ink in the patches that a brush drew, plus the ink left in it, equals the ink dipped, in whole units.
 2. A lifted brush never leaves a mark.
 3. A patch that I was sent is never changed or taken back, whatever I do next.
-4. The same movements always give the same stroke, if each bristle starts with the same ink. That's so after the same lines on a new connection, and after any full dip.
+4. The same movements always give the same stroke, if each bristle starts with the same ink. That's so after the same movements on a new connection or a new sheet, and after any full dip.
 5. There's no mark without ink: a dry brush leaves nothing.
-6. Nobody else's tablet can affect my brush.
+6. Nobody else's tablet can affect my brush, except by resuming my sheet with its key.
 7. Each bristle paints with its own ink, and ink never passes from one to another.
+8. A sheet shows exactly the patches that were drawn on it, each once, in order and as first sent, and their ink adds up to its LAID.
+9. Nobody can change a kept sheet's patches or brush without having given its key, and only one connection holds it at a time.
+10. Losing the connection and resuming is the same as a `lift`: every later stroke comes out just as it would have.
+11. A screen that reads slowly, or never, doesn't hold up anyone's drawing.
 
 ## Other rules
 - Ink that doesn't fit in the brush stays in the well, and doesn't count as dipped.
@@ -29,3 +28,8 @@
 - Pressure changes evenly from one sample to the next. To hold it through a pause and then change it, a tablet has to report the end of the pause.
 - TIME and UNITS have to be under 2^63. A last line with no ending is ignored.
 - A connection is closed if it's silent for 30 minutes, or if a reply has waited a minute for it to read. One that begins as HTTP or TLS is closed with no reply.
+- NUMBER and FROM are read as UNITS is, so `+1` and `01` name sheet 1. A line that isn't UTF-8 is a bad line, even if the fault is in its KEY.
+- `new` never drops the sheet that its asker holds, however long it has gone unused. Letting go of a sheet isn't a use.
+- A connection whose sheet was taken goes on getting `sheet_taken` after that sheet is dropped.
+- On a full sheet, `move` gets `sheet_full` even while the brush is lifted.
+- A movement that the server has applied is kept, even if its reply never arrives.
