@@ -3,16 +3,7 @@ import ./brush { Movement }
 import ./ink { Ink, Units, brush_capacity }
 import ./patch { Patch }
 import ./path { Coordinate, Point, Pressure, Sample, Time }
-
-// A case's name is what the tablet is told.
-pub type Refusal =
-  | bad_line
-  | bad_position
-  | bad_pressure
-  | bad_time
-  | bad_units
-  | time_went_back
-  | server_full
+import ./refusal { Refusal }
 
 pub fn parse_movement(line: [u8]) -> Movement {
   // A line is accepted just when it's well formed, and then it's read as it was written.
@@ -109,8 +100,6 @@ pub spec fn reply_bytes(patches: [Patch], ink: Ink) -> [u8] {
   patches.flat_map(patch => patch_line(patch).bytes)
     + "ink {ink.dipped} {ink.laid} {ink.dipped - ink.laid}\n".bytes
 }
-
-pub fn Refusal.line(self) -> Text { "error {@name}\n" }
 
 fn patch_line(patch: Patch) -> Text {
   spec from = "{patch.shape.from.x.to_fixed(2)} {patch.shape.from.y.to_fixed(2)}"

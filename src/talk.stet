@@ -5,7 +5,8 @@ import server/listener { Connection }
 import ./brush { Brush, Movement }
 import ./patch { Patch }
 import ./path { TimeWentBack }
-import ./protocol { Refusal }
+import ./protocol
+import ./refusal { Refusal }
 
 const max_line_size = 256
 const max_memory = 4 << 20  // room for the largest reply, as patches and as text

@@ -1,0 +1,12 @@
+// Why a line is refused. A case's name is what the tablet is told.
+pub type Refusal =
+  | bad_line
+  | bad_position
+  | bad_pressure
+  | bad_time
+  | bad_units
+  | time_went_back
+  | sheet_full
+  | server_full
+
+pub fn Refusal.line(self) -> Text { "error {@name}\n" }
