@@ -262,3 +262,35 @@ test "no later lines, pauses or other tablets change what any session was sent" 
     expect before_pause + send("split", longer[split..]) == at_once
   })
 }
+
+const first_stroke = "dip\ndown 0 0 0.5 0\nmove 100 0 0.5 200\n"
+const first_ink = "ink 1000000 37170 962830\n"
+
+// Whether the reply is this many patches, and then just this ending.
+fn is_reply(reply: Str, patch_count: Int, ending: Str) -> Bool {
+  lines = (reply.strip_suffix(ending) else return false).lines()
+  lines.size == patch_count and lines.all(line => line.starts_with("patch "))
+}
+
+test "movements on a new sheet get the very patches that they get without one" with scenarios {
+  with_server(() => {
+    expect send("a", "sheets\n") == "sheets\n"
+    expect send("a", "new lotus\n") == "sheet 1 0\nink 0 0 0\n"
+    dip = send("a", "dip\n")
+    down = send("a", "down 0 0 0.5 0\n")
+    move = send("a", "move 100 0 0.5 200\n")
+    expect is_reply(down, 40, "ink 1000000 2600 997400\n") and is_reply(move, 1000, first_ink)
+    expect send("b", first_stroke) == dip + down + move
+    expect send("b", "sheets\n") == "sheets 1\n"
+  })
+}
+
+test "a new sheet's brush is dry and lifted, whatever the tablet had before" with scenarios {
+  with_server(() => {
+    for number in 1..=2 {
+      _ = send("a", stroke_start)
+      expect send("a", "new k\n") == "sheet {number} 0\nink 0 0 0\n"
+      expect send("a", "move 0 0 1 0\n") == "ink 0 0 0\n"
+    }
+  })
+}

@@ -3,33 +3,42 @@ import ./brush { Movement }
 import ./ink { Ink, Units, brush_capacity }
 import ./patch { Patch }
 import ./path { Coordinate, Point, Pressure, Sample, Time }
+import ./rack { Summary }
 import ./refusal { Refusal }
+import ./sheet { SheetKey }
 
-pub fn parse_movement(line: [u8]) -> Movement {
+pub type Request = draw(Movement) | new(SheetKey) | sheets
+
+pub fn parse_request(line: [u8]) -> Request {
   // A line is accepted just when it's well formed, and then it's read as it was written.
   claim succeeds == (line.utf8() is some(text) and is_well_formed(text.words().list()))
   claim if succeeds {
     line.utf8() is some(text) and spells(text.words().list(), result)
   }
 
-  claim not (fails :time_went_back or fails :server_full)
+  claim if fails refusal {
+    refusal is :bad_line | :bad_position | :bad_pressure | :bad_time | :bad_units | :bad_key
+  }
 
-  // A bad line costs the tablet its brush, so a command with a bad number never counts as one.
+  // A bad line costs the tablet its brush, so a command with a bad word never counts as one.
   claim (fails :bad_line) != (line.utf8() is some(text) and is_command(text.words().list()))
 
   text = line.utf8() else fail Refusal.bad_line
   match text.words().list() {
-    ["down", x, y, pressure, time] => :down(parse_sample(x, y, pressure, time))
-    ["move", x, y, pressure, time] => :move(parse_sample(x, y, pressure, time))
-    ["lift"] => :lift
-    ["dip"] => :dip(brush_capacity)
-    ["dip", units] => :dip(parse_units(units) else fail Refusal.bad_units)
+    ["down", x, y, pressure, time] => :draw(:down(parse_sample(x, y, pressure, time)))
+    ["move", x, y, pressure, time] => :draw(:move(parse_sample(x, y, pressure, time)))
+    ["lift"] => :draw(:lift)
+    ["dip"] => :draw(:dip(brush_capacity))
+    ["dip", units] => :draw(:dip(parse_units(units) else fail Refusal.bad_units))
+    ["new", key] => :new(parse_key(key))
+    ["sheets"] => :sheets
     else => fail Refusal.bad_line
   }
 }
 
 spec fn is_command(words: [Str]) -> Bool {
   words is ["down" | "move", _, _, _, _] | ["lift"] | ["dip"] | ["dip", _]
+    or words is ["new", _] | ["sheets"]
 }
 
 // The lines that README.md allows.
@@ -41,8 +50,9 @@ spec fn is_well_formed(words: [Str]) -> Bool {
         and is_between(pressure, 0.0, 1.0)
         and is_whole(time)
     }
-    ["lift"] | ["dip"] => true
+    ["lift"] | ["dip"] | ["sheets"] => true
     ["dip", units] => is_whole(units)
+    ["new", key] => is_key(key)
     else => false
   }
 }
@@ -53,7 +63,19 @@ spec fn is_between(word: Str, low: F64, high: F64) -> Bool {
 
 spec fn is_whole(word: Str) -> Bool { word.to_int() is some(number) and number >= 0 }
 
-spec fn spells(words: [Str], movement: Movement) -> Bool {
+spec fn is_key(word: Str) -> Bool {
+  1 <= word.size <= 32 and every byte in word.bytes { byte is 'a'..='z' | 'A'..='Z' | '0'..='9' }
+}
+
+spec fn spells(words: [Str], request: Request) -> Bool {
+  match request {
+    :draw(movement) => spells_movement(words, movement)
+    :new(key) => words is ["new", word] and word == key
+    :sheets => words is ["sheets"]
+  }
+}
+
+spec fn spells_movement(words: [Str], movement: Movement) -> Bool {
   match movement {
     :down(sample) => spells_sample(words, "down", sample)
     :move(sample) => spells_sample(words, "move", sample)
@@ -85,13 +107,13 @@ fn parse_coordinate(word: Str) -> Coordinate? { Coordinate.of(try word.to_float(
 fn parse_pressure(word: Str) -> Pressure? { Pressure.of(try word.to_float()) }
 fn parse_time(word: Str) -> Time? { Time.of(try word.to_int()) }
 fn parse_units(word: Str) -> Units? { Units.of(try word.to_int()) }
+fn parse_key(word: Str) -> SheetKey { SheetKey.of(word) else fail Refusal.bad_key }
 
 pub fn reply(patches: [Patch], ink: Ink) -> Text {
   claim result.bytes == reply_bytes(patches, ink)
 
-  var text = ""
-  for patch in patches { text.add(patch_line(patch)) }
-  text.add("ink {ink.dipped} {ink.laid} {ink.left()}\n")
+  var text = patch_lines(patches)
+  text.add(ink_line(ink))
   text
 }
 
@@ -99,6 +121,27 @@ pub fn reply(patches: [Patch], ink: Ink) -> Text {
 pub spec fn reply_bytes(patches: [Patch], ink: Ink) -> [u8] {
   patches.flat_map(patch => patch_line(patch).bytes)
     + "ink {ink.dipped} {ink.laid} {ink.dipped - ink.laid}\n".bytes
+}
+
+pub fn sheet_reply(patches: [Patch], summary: Summary) -> Text {
+  var text = patch_lines(patches)
+  text.add("sheet {summary.number} {summary.count}\n")
+  text.add(ink_line(summary.ink))
+  text
+}
+
+pub fn sheets_reply(numbers: [Int]) -> Text {
+  var text = "sheets"
+  for number in numbers { text.add(" {number}") }
+  text + "\n"
+}
+
+fn ink_line(ink: Ink) -> Text { "ink {ink.dipped} {ink.laid} {ink.left()}\n" }
+
+fn patch_lines(patches: [Patch]) -> Text {
+  var text = ""
+  for patch in patches { text.add(patch_line(patch)) }
+  text
 }
 
 fn patch_line(patch: Patch) -> Text {

@@ -1,28 +1,40 @@
 import ./patch { Shape }
 
-expect parse_movement("down 1.5 -2 0.25 7")
-  == :down(Sample { x: 1.5, y: -2.0, pressure: 0.25, time: 7 })
+expect parse_request("down 1.5 -2 0.25 7")
+  == :draw(:down(Sample { x: 1.5, y: -2.0, pressure: 0.25, time: 7 }))
 
-expect parse_movement(" lift ") == :lift
-expect parse_movement("dip") == :dip(1_000_000)
-expect parse_movement("dip 12") == :dip(12)
-expect parse_movement("move 1 2 0.5") fails Refusal.bad_line
-expect parse_movement([0xff]) fails Refusal.bad_line
+expect parse_request(" lift ") == :draw(:lift)
+expect parse_request("dip") == :draw(:dip(1_000_000))
+expect parse_request("dip 12") == :draw(:dip(12))
+expect parse_request("move 1 2 0.5") fails Refusal.bad_line
+expect parse_request([0xff]) fails Refusal.bad_line
 
 test "any sample is read as it was written" (sample: Sample) {
-  expect parse_movement("move {sample.x} {sample.y} {sample.pressure} {sample.time}")
-    == :move(sample)
+  expect parse_request("move {sample.x} {sample.y} {sample.pressure} {sample.time}")
+    == :draw(:move(sample))
 }
 
 test "a number that's out of range is refused" {
   position = each("1000000.01", "-1000001", "NaN", "inf", "1e999", "left")
-  expect parse_movement("move {position} 0 1 0") fails Refusal.bad_position
-  expect parse_movement("down 0 {position} 1 0") fails Refusal.bad_position
-  expect parse_movement("move 0 0 {each("-0.1", "1.001", "NaN")} 0") fails Refusal.bad_pressure
+  expect parse_request("move {position} 0 1 0") fails Refusal.bad_position
+  expect parse_request("down 0 {position} 1 0") fails Refusal.bad_position
+  expect parse_request("move 0 0 {each("-0.1", "1.001", "NaN")} 0") fails Refusal.bad_pressure
 
   whole = each("-1", "1.5", "9223372036854775808")
-  expect parse_movement("move 0 0 1 {whole}") fails Refusal.bad_time
-  expect parse_movement("dip {whole}") fails Refusal.bad_units
+  expect parse_request("move 0 0 1 {whole}") fails Refusal.bad_time
+  expect parse_request("dip {whole}") fails Refusal.bad_units
+}
+
+test "a key is 1 to 32 ASCII letters and digits" {
+  good: Text = each("k", "7", "azAZ09", "x".repeat(32))
+  expect parse_request("new {good}") is :new(key) and key == good
+
+  bad: Text = each("a-b", "a_b", "Tết", "x".repeat(33))
+  expect parse_request("new {bad}") fails Refusal.bad_key
+}
+
+test "the wrong count of words is a bad line" {
+  expect parse_request(each("new", "new a b", "sheets 1")) fails Refusal.bad_line
 }
 
 test "a reply lists the patches, and then the account" {

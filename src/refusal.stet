@@ -5,6 +5,7 @@ pub type Refusal =
   | bad_pressure
   | bad_time
   | bad_units
+  | bad_key
   | time_went_back
   | sheet_full
   | server_full

@@ -1,12 +1,15 @@
-// Handles one connection, which has a brush of its own: it reads each line, and sends the reply.
+// Handles one connection: it reads each line, and sends the reply.
 import net
 import tasks
 import server/listener { Connection }
 import ./brush { Brush, Movement }
+import ./ink { Ink }
 import ./patch { Patch }
 import ./path { TimeWentBack }
-import ./protocol
+import ./protocol { Request }
+import ./rack { Pass }
 import ./refusal { Refusal }
+import ./stall
 
 const max_line_size = 256
 const max_memory = 4 << 20  // room for the largest reply, as patches and as text
@@ -20,6 +23,9 @@ pub const options: listener.Options = listener.Options {
 }
 
 data Reply { text: Text, is_last: Bool = false }
+
+// What a connection's movements use: its own brush, until it first takes a sheet.
+type Tool = own(Brush) | sheet(Pass)
 
 pub fn handle_connection(edit connection: Connection) {
   // Each line is answered once, before the next is read. So a reply can't depend on a later line,
@@ -47,48 +53,72 @@ pub fn handle_connection(edit connection: Connection) {
 
   claim never uses network.io except [Connection.read_line, Connection.send]
 
-  // The brush starts dry and lifted, and nothing but this tablet's lines changes it.
+  // It starts with its own brush, dry and lifted, and nothing but its own lines changes its tool.
   claim before answer(given, _) {
     if last answer(left, _) returned _ {
       identical(given, left)
     } else {
-      given.is_lifted() and given.ink.dipped == 0
+      given is :own(brush) and brush.is_lifted() and brush.ink.dipped == 0
     }
   }
 
-  var brush = Brush()
+  var tool = Tool.own(Brush())
   loop {
     connection.mark_idle()  // A shutdown doesn't wait for a connection that is between requests.
     line = connection.read_line(max_line_size)
-    reply = answer(edit brush, line)
+    reply = answer(edit tool, line)
     connection.send(reply.text)
     if reply.is_last { return }
   }
 }
 
-fn answer(edit brush: Brush, line: [u8]) -> Reply uses nothing {
+fn answer(edit tool: Tool, line: [u8]) -> Reply {
   // A line that isn't well formed gets the parser's refusal, and changes nothing.
-  claim if protocol.parse_movement(line) fails refusal {
-    result.text == "error {refusal.name}\n" and identical(brush, old brush)
+  claim if protocol.parse_request(line) fails refusal {
+    result.text == "error {refusal.name}\n" and identical(tool, old tool)
   }
 
-  // Any other is refused only if it's a `move` whose time goes back. Otherwise it's applied once,
-  // and the reply is its patches and the account after it.
-  claim if protocol.parse_movement(line) returns movement {
-    if movement is :move(sample) and (old brush).is_past(sample.time) {
-      result.text == "error time_went_back\n" and identical(brush, old brush)
+  // A movement of the connection's own brush is refused only if it's a `move` whose time goes back.
+  // Otherwise it's applied once, and the reply is its patches and the account after it.
+  claim if protocol.parse_request(line) returns :draw(movement) and old tool is :own(brush) {
+    if movement is :move(sample) and brush.is_past(sample.time) {
+      result.text == "error time_went_back\n" and identical(tool, old tool)
     } else {
-      applied(old brush, movement) returns (after, patches)
-        and identical(brush, after)
+      applied(brush, movement) returns (after, patches)
+        and tool is :own(left)
+        and identical(left, after)
         and result.text.bytes == protocol.reply_bytes(patches, after.ink)
     }
   }
 
-  claim result.is_last == (protocol.parse_movement(line) fails :bad_line)
+  claim result.is_last == (protocol.parse_request(line) fails :bad_line)
 
-  movement = protocol.parse_movement(line) catch refusal { return refuse(refusal) }
-  patches = brush.apply(movement) catch TimeWentBack(_) { return refuse(:time_went_back) }
-  Reply { text: protocol.reply(patches, brush.ink) }
+  request = protocol.parse_request(line) catch refusal { return refuse(refusal) }
+  Reply { text: carry_out(edit tool, request) catch refusal { refusal.line() } }
+}
+
+fn carry_out(edit tool: Tool, request: Request) -> Text {
+  match request {
+    :draw(movement) => {
+      (patches, ink) = match edit tool {
+        :own(brush) => draw_alone(edit brush, movement)
+        :sheet(pass) => stall.draw(pass, movement)
+      }
+
+      protocol.reply(patches, ink)
+    }
+    :new(key) => {
+      (pass, summary) = stall.start(key)
+      tool = :sheet(pass)
+      protocol.sheet_reply([], summary)
+    }
+    :sheets => protocol.sheets_reply(stall.numbers())
+  }
+}
+
+fn draw_alone(edit brush: Brush, movement: Movement) -> (List<Patch>, Ink) uses nothing {
+  patches = brush.apply(movement) catch TimeWentBack(_) { fail Refusal.time_went_back }
+  (patches, brush.ink)
 }
 
 // A bad line closes the connection, since the client may be speaking some other protocol.

@@ -1,0 +1,39 @@
+// The sheets that the server keeps, and the rules for who may draw on each.
+import ./brush { Movement }
+import ./ink { Ink }
+import ./patch { Patch }
+import ./sheet { Sheet, SheetKey }
+
+// The right to draw on one sheet. Only this module can make one.
+pub type Pass { pub readonly number: Int }
+
+// What a reply says about a sheet, as of one moment.
+pub data Summary { number: Int, count: Int, ink: Ink }
+
+// Each change edits a copy of the rack, which shares the sheets that it leaves alone.
+type Slot { sheet: Frozen<Sheet> }
+
+pub type Rack { slots: Map<Int, Slot>, latest_number: Int }
+
+pub fn Rack.new() -> Rack { Rack { slots: Map(), latest_number: 0 } }
+
+pub fn Rack.numbers(self) -> List<Int> { @slots.keys().sorted() }
+
+pub fn Rack.start(edit self, key: SheetKey) -> (Pass, Summary) {
+  @latest_number += 1
+  sheet = Sheet(key)
+  summary = summarize(@latest_number, sheet)
+  @slots[@latest_number] = Slot { sheet: Frozen.of(sheet) }
+  (Pass { number: @latest_number }, summary)
+}
+
+// Returns the movement's patches, and the account after it.
+pub fn Rack.draw(edit self, pass: Pass, movement: Movement) -> (List<Patch>, Ink) {
+  edit slot = @slots.get(pass.number) else panic("no sheet is ever dropped")
+  patches = slot.sheet.edit_value(sheet => sheet.draw(movement))
+  (patches, slot.sheet.brush.ink)
+}
+
+fn summarize(number: Int, sheet: Sheet) -> Summary {
+  Summary { number, count: sheet.paper.count(), ink: sheet.brush.ink }
+}
