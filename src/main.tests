@@ -294,3 +294,49 @@ test "a new sheet's brush is dry and lifted, whatever the tablet had before" wit
     }
   })
 }
+
+fn patches_in(reply: Str) -> Text {
+  reply.lines().filter(line => line.starts_with("patch ")).map(line => "{line}\n").join("")
+}
+
+test "a screen is shown the patches as they were sent, and keeps its own brush" with scenarios {
+  with_server(() => {
+    drawn = patches_in(send("a", "new lotus\n" + first_stroke))
+    ending = "sheet 1 1040\n" + first_ink
+    expect send("b", "show 1 0\n") == drawn + ending
+    rest = send("b", "show 1 40\n")
+    expect is_reply(rest, 1000, ending) and (drawn + ending).ends_with(rest)
+    expect send("b", "show 1 1040\n") == ending and send("b", "show 1 99999\n") == ending
+    expect send("b", "lift\n") == "ink 0 0 0\n"
+  })
+}
+
+test "showing a sheet disturbs no stroke, even the asker's" with scenarios {
+  with_server(() => {
+    whole = send("alone", stroke_start + stroke_end)
+    _ = send("holder", "new k\n")
+    for tablet in ["holder", "watcher"] {
+      so_far = send(tablet, stroke_start)
+      expect send(tablet, "show 1 0\nsheets\n").starts_with("patch")
+      expect so_far + send(tablet, stroke_end) == whole
+    }
+  })
+}
+
+test "a screen that doesn't read holds nobody up, and each reply is of one moment" with scenarios {
+  with_server(() => {
+    early = patches_in(send("a", "new k\n" + first_stroke))
+    unread = write_bytes("screen", "show 1 0\n".repeat(8), 0s).bytes().utf8_lossy()
+    wait(5s)
+    late = early + patches_in(send("a", stroke_start))
+    expect late.size > early.size
+
+    before = early + "sheet 1 1040\n" + first_ink
+    after = send("b", "show 1 0\n")
+    expect patches_in(after) == late
+    shown = unread + send("screen", "")
+    stalled_at = shown.count("sheet 1 1040\n")
+    expect 0 < stalled_at < 8
+    expect shown == before.repeat(stalled_at) + after.repeat(8 - stalled_at)
+  })
+}

@@ -4,6 +4,8 @@ import ./patch { Patch }
 
 const page_size = 512
 
+pub type Whole = Int where it >= 0
+
 pub type Paper { pages: List<Frozen<List<Patch>>>, latest: List<Patch> }
 
 pub fn Paper.new() -> Paper { Paper { pages: [], latest: [] } }
@@ -20,9 +22,7 @@ fn Paper.push(edit self, patch: Patch) {
 }
 
 // Skips the first `skipped` patches, and returns the next `limit`, or as many as there are.
-pub fn Paper.after(self, skipped: Int, limit: Size) -> List<Patch> {
-  require skipped >= 0
-
+pub fn Paper.after(self, skipped: Whole, limit: Size) -> List<Patch> {
   if skipped >= @count() { return [] }
   List.filled_by(min(limit, @count() - skipped), index => @at(skipped + index))
 }

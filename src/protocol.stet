@@ -1,13 +1,14 @@
 // The lines that a tablet sends, and the lines that it gets back.
 import ./brush { Movement }
 import ./ink { Ink, Units, brush_capacity }
+import ./paper { Whole }
 import ./patch { Patch }
 import ./path { Coordinate, Point, Pressure, Sample, Time }
 import ./rack { Summary }
 import ./refusal { Refusal }
 import ./sheet { SheetKey }
 
-pub type Request = draw(Movement) | new(SheetKey) | sheets
+pub type Request = draw(Movement) | new(SheetKey) | show(number: Whole, from: Whole) | sheets
 
 pub fn parse_request(line: [u8]) -> Request {
   // A line is accepted just when it's well formed, and then it's read as it was written.
@@ -31,6 +32,7 @@ pub fn parse_request(line: [u8]) -> Request {
     ["dip"] => :draw(:dip(brush_capacity))
     ["dip", units] => :draw(:dip(parse_units(units) else fail Refusal.bad_units))
     ["new", key] => :new(parse_key(key))
+    ["show", number, from] => :show(parse_number(number), parse_number(from))
     ["sheets"] => :sheets
     else => fail Refusal.bad_line
   }
@@ -38,7 +40,7 @@ pub fn parse_request(line: [u8]) -> Request {
 
 spec fn is_command(words: [Str]) -> Bool {
   words is ["down" | "move", _, _, _, _] | ["lift"] | ["dip"] | ["dip", _]
-    or words is ["new", _] | ["sheets"]
+    or words is ["new", _] | ["show", _, _] | ["sheets"]
 }
 
 // The lines that README.md allows.
@@ -53,6 +55,7 @@ spec fn is_well_formed(words: [Str]) -> Bool {
     ["lift"] | ["dip"] | ["sheets"] => true
     ["dip", units] => is_whole(units)
     ["new", key] => is_key(key)
+    ["show", number, from] => is_whole(number) and is_whole(from)
     else => false
   }
 }
@@ -71,6 +74,9 @@ spec fn spells(words: [Str], request: Request) -> Bool {
   match request {
     :draw(movement) => spells_movement(words, movement)
     :new(key) => words is ["new", word] and word == key
+    :show(number, from) => {
+      words is ["show", first, second] and first.to_int() == number and second.to_int() == from
+    }
     :sheets => words is ["sheets"]
   }
 }
@@ -108,6 +114,7 @@ fn parse_pressure(word: Str) -> Pressure? { Pressure.of(try word.to_float()) }
 fn parse_time(word: Str) -> Time? { Time.of(try word.to_int()) }
 fn parse_units(word: Str) -> Units? { Units.of(try word.to_int()) }
 fn parse_key(word: Str) -> SheetKey { SheetKey.of(word) else fail Refusal.bad_key }
+fn parse_number(word: Str) -> Whole { parse_units(word) else fail Refusal.bad_number }
 
 pub fn reply(patches: [Patch], ink: Ink) -> Text {
   claim result.bytes == reply_bytes(patches, ink)

@@ -33,8 +33,19 @@ test "a key is 1 to 32 ASCII letters and digits" {
   expect parse_request("new {bad}") fails Refusal.bad_key
 }
 
+test "NUMBER and FROM are whatever UNITS could be" {
+  expect parse_request("show 0 9223372036854775807") == :show(0, Int.max_value())
+  expect parse_request("show +1 02") == :show(1, 2)
+
+  bad = each("-1", "1.5", "x", "9223372036854775808")
+  expect parse_request("show {bad} 0") fails Refusal.bad_number
+  expect parse_request("show 1 {bad}") fails Refusal.bad_number
+}
+
 test "the wrong count of words is a bad line" {
-  expect parse_request(each("new", "new a b", "sheets 1")) fails Refusal.bad_line
+  expect parse_request(
+    each("new", "new a b", "sheets 1", "show 1", "show x 0 0")
+  ) fails Refusal.bad_line
 }
 
 test "a reply lists the patches, and then the account" {

@@ -1,8 +1,12 @@
 // The sheets that the server keeps, and the rules for who may draw on each.
 import ./brush { Movement }
 import ./ink { Ink }
+import ./paper { Whole }
 import ./patch { Patch }
+import ./refusal { Refusal }
 import ./sheet { Sheet, SheetKey }
+
+const max_shown = 10_240
 
 // The right to draw on one sheet. Only this module can make one.
 pub type Pass { pub readonly number: Int }
@@ -32,6 +36,11 @@ pub fn Rack.draw(edit self, pass: Pass, movement: Movement) -> (List<Patch>, Ink
   edit slot = @slots.get(pass.number) else panic("no sheet is ever dropped")
   patches = slot.sheet.edit_value(sheet => sheet.draw(movement))
   (patches, slot.sheet.brush.ink)
+}
+
+pub fn Rack.show(self, number: Int, from: Whole) -> (List<Patch>, Summary) {
+  slot = @slots.get(number) else fail Refusal.no_sheet
+  (slot.sheet.paper.after(from, max_shown), summarize(number, slot.sheet.value))
 }
 
 fn summarize(number: Int, sheet: Sheet) -> Summary {

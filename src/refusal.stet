@@ -6,6 +6,8 @@ pub type Refusal =
   | bad_time
   | bad_units
   | bad_key
+  | bad_number
+  | no_sheet
   | time_went_back
   | sheet_full
   | server_full

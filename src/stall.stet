@@ -3,6 +3,7 @@
 import shared_state { SharedState }
 import ./brush { Movement }
 import ./ink { Ink }
+import ./paper { Whole }
 import ./patch { Patch }
 import ./rack { Pass, Rack, Summary }
 import ./sheet { SheetKey }
@@ -19,4 +20,8 @@ pub fn start(key: SheetKey) -> (Pass, Summary) {
 
 pub fn draw(pass: Pass, movement: Movement) -> (List<Patch>, Ink) {
   shared_state.change(Sheets, (rack, _) => rack.draw(pass, movement))
+}
+
+pub fn show(number: Int, from: Whole) -> (List<Patch>, Summary) {
+  shared_state.read(Sheets, rack => rack.show(number, from))
 }

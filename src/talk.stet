@@ -112,6 +112,10 @@ fn carry_out(edit tool: Tool, request: Request) -> Text {
       tool = :sheet(pass)
       protocol.sheet_reply([], summary)
     }
+    :show(number, from) => {
+      (patches, summary) = stall.show(number, from)
+      protocol.sheet_reply(patches, summary)
+    }
     :sheets => protocol.sheets_reply(stall.numbers())
   }
 }
