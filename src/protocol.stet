@@ -8,7 +8,12 @@ import ./rack { Summary }
 import ./refusal { Refusal }
 import ./sheet { SheetKey }
 
-pub type Request = draw(Movement) | new(SheetKey) | show(number: Whole, from: Whole) | sheets
+pub type Request =
+  | draw(Movement)
+  | new(SheetKey)
+  | resume(number: Whole, key: SheetKey)
+  | show(number: Whole, from: Whole)
+  | sheets
 
 pub fn parse_request(line: [u8]) -> Request {
   // A line is accepted just when it's well formed, and then it's read as it was written.
@@ -32,6 +37,7 @@ pub fn parse_request(line: [u8]) -> Request {
     ["dip"] => :draw(:dip(brush_capacity))
     ["dip", units] => :draw(:dip(parse_units(units) else fail Refusal.bad_units))
     ["new", key] => :new(parse_key(key))
+    ["resume", number, key] => :resume(parse_number(number), parse_key(key))
     ["show", number, from] => :show(parse_number(number), parse_number(from))
     ["sheets"] => :sheets
     else => fail Refusal.bad_line
@@ -40,7 +46,7 @@ pub fn parse_request(line: [u8]) -> Request {
 
 spec fn is_command(words: [Str]) -> Bool {
   words is ["down" | "move", _, _, _, _] | ["lift"] | ["dip"] | ["dip", _]
-    or words is ["new", _] | ["show", _, _] | ["sheets"]
+    or words is ["new", _] | ["resume" | "show", _, _] | ["sheets"]
 }
 
 // The lines that README.md allows.
@@ -55,6 +61,7 @@ spec fn is_well_formed(words: [Str]) -> Bool {
     ["lift"] | ["dip"] | ["sheets"] => true
     ["dip", units] => is_whole(units)
     ["new", key] => is_key(key)
+    ["resume", number, key] => is_whole(number) and is_key(key)
     ["show", number, from] => is_whole(number) and is_whole(from)
     else => false
   }
@@ -74,6 +81,9 @@ spec fn spells(words: [Str], request: Request) -> Bool {
   match request {
     :draw(movement) => spells_movement(words, movement)
     :new(key) => words is ["new", word] and word == key
+    :resume(number, key) => {
+      words is ["resume", first, second] and first.to_int() == number and second == key
+    }
     :show(number, from) => {
       words is ["show", first, second] and first.to_int() == number and second.to_int() == from
     }

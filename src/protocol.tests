@@ -42,9 +42,13 @@ test "NUMBER and FROM are whatever UNITS could be" {
   expect parse_request("show 1 {bad}") fails Refusal.bad_number
 }
 
+expect parse_request("resume 3 k") is :resume(3, key) and key == "k"
+expect parse_request("resume x a-b") fails Refusal.bad_number
+expect parse_request("resume 0 a-b") fails Refusal.bad_key
+
 test "the wrong count of words is a bad line" {
   expect parse_request(
-    each("new", "new a b", "sheets 1", "show 1", "show x 0 0")
+    each("new", "new a b", "resume 1", "resume 1 k k", "sheets 1", "show 1", "show x 0 0")
   ) fails Refusal.bad_line
 }
 

@@ -8,14 +8,18 @@ import ./sheet { Sheet, SheetKey }
 
 const max_shown = 10_240
 
-// The right to draw on one sheet. Only this module can make one.
-pub type Pass { pub readonly number: Int }
+// The right to draw on one sheet, until it's next resumed. Only this module can make one.
+pub type Pass { number: Int, turn: Int }
 
 // What a reply says about a sheet, as of one moment.
 pub data Summary { number: Int, count: Int, ink: Ink }
 
-// Each change edits a copy of the rack, which shares the sheets that it leaves alone.
-type Slot { sheet: Frozen<Sheet> }
+type Slot {
+  sheet: Frozen<Sheet>,  // Each change edits a copy of the rack, which shares the other sheets.
+  turn: Int,             // how many times the sheet has been resumed
+}
+
+fn Slot.accepts(self, pass: Pass) -> Bool { @turn == pass.turn }
 
 pub type Rack { slots: Map<Int, Slot>, latest_number: Int }
 
@@ -27,13 +31,21 @@ pub fn Rack.start(edit self, key: SheetKey) -> (Pass, Summary) {
   @latest_number += 1
   sheet = Sheet(key)
   summary = summarize(@latest_number, sheet)
-  @slots[@latest_number] = Slot { sheet: Frozen.of(sheet) }
-  (Pass { number: @latest_number }, summary)
+  @slots[@latest_number] = Slot { sheet: Frozen.of(sheet), turn: 0 }
+  (Pass { number: @latest_number, turn: 0 }, summary)
+}
+
+pub fn Rack.resume(edit self, number: Int, key: SheetKey) -> (Pass, Summary) {
+  edit slot = @slots.get(number) else fail Refusal.no_sheet
+  slot.sheet.edit_value(sheet => sheet.resume(key))
+  slot.turn += 1
+  (Pass { number, turn: slot.turn }, summarize(number, slot.sheet.value))
 }
 
 // Returns the movement's patches, and the account after it.
 pub fn Rack.draw(edit self, pass: Pass, movement: Movement) -> (List<Patch>, Ink) {
-  edit slot = @slots.get(pass.number) else panic("no sheet is ever dropped")
+  edit slot = @slots.get(pass.number) else fail Refusal.sheet_taken
+  if not slot.accepts(pass) { fail Refusal.sheet_taken }
   patches = slot.sheet.edit_value(sheet => sheet.draw(movement))
   (patches, slot.sheet.brush.ink)
 }

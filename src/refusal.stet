@@ -8,8 +8,10 @@ pub type Refusal =
   | bad_key
   | bad_number
   | no_sheet
-  | time_went_back
+  | wrong_key
+  | sheet_taken
   | sheet_full
+  | time_went_back
   | server_full
 
 pub fn Refusal.line(self) -> Text { "error {@name}\n" }

@@ -21,3 +21,8 @@ pub fn Sheet.draw(edit self, movement: Movement) -> List<Patch> uses nothing {
   @paper.add(patches)
   patches
 }
+
+pub fn Sheet.resume(edit self, key: SheetKey) {
+  if key != @key { fail Refusal.wrong_key }
+  _ = @draw(:lift)
+}

@@ -18,6 +18,10 @@ pub fn start(key: SheetKey) -> (Pass, Summary) {
   shared_state.change(Sheets, (rack, _) => rack.start(key))
 }
 
+pub fn resume(number: Int, key: SheetKey) -> (Pass, Summary) {
+  shared_state.change(Sheets, (rack, _) => rack.resume(number, key))
+}
+
 pub fn draw(pass: Pass, movement: Movement) -> (List<Patch>, Ink) {
   shared_state.change(Sheets, (rack, _) => rack.draw(pass, movement))
 }

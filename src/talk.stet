@@ -7,7 +7,7 @@ import ./ink { Ink }
 import ./patch { Patch }
 import ./path { TimeWentBack }
 import ./protocol { Request }
-import ./rack { Pass }
+import ./rack { Pass, Summary }
 import ./refusal { Refusal }
 import ./stall
 
@@ -107,17 +107,20 @@ fn carry_out(edit tool: Tool, request: Request) -> Text {
 
       protocol.reply(patches, ink)
     }
-    :new(key) => {
-      (pass, summary) = stall.start(key)
-      tool = :sheet(pass)
-      protocol.sheet_reply([], summary)
-    }
+    :new(key) => take_sheet(edit tool, stall.start(key))
+    :resume(number, key) => take_sheet(edit tool, stall.resume(number, key))
     :show(number, from) => {
       (patches, summary) = stall.show(number, from)
       protocol.sheet_reply(patches, summary)
     }
     :sheets => protocol.sheets_reply(stall.numbers())
   }
+}
+
+fn take_sheet(edit tool: Tool, take taken: (Pass, Summary)) -> Text {
+  (pass, summary) = take taken
+  tool = :sheet(pass)
+  protocol.sheet_reply([], summary)
 }
 
 fn draw_alone(edit brush: Brush, movement: Movement) -> (List<Patch>, Ink) uses nothing {
