@@ -425,3 +425,78 @@ test "of tablets that resume at once, one keeps the sheet, and no mark is lost" 
     expect lifts.count(reply => reply.starts_with("ink")) == 1
   })
 }
+
+fn listing(numbers: [Int]) -> Text {
+  "sheets" + numbers.map(number => " {number}").join("") + "\n"
+}
+
+fn from_to(first: Int, last: Int) -> List<Int> {
+  List.filled_by(last - first + 1, index => first + index)
+}
+
+test "the 33rd sheet takes the place of the one that has gone longest unused" with scenarios {
+  with_server(() => {
+    _ = send("a", "new k\n".repeat(32) + "show 1 0\n")
+    expect send("a", "resume 2 wrong\n") == "error wrong_key\n"
+    expect send("a", "new k\n") == "sheet 33 0\nink 0 0 0\n"
+    expect send("a", "sheets\n") == listing([1] + from_to(3, 33))
+    expect send("a", "resume 2 k\n") == "error no_sheet\n"
+  })
+}
+
+fn hold_every_sheet() {
+  for number in 1..=32 { _ = send("tablet-{number}", "new k\n") }
+}
+
+test "there's no room while all 32 sheets are held, counting the asker's" with scenarios {
+  with_server(() => {
+    hold_every_sheet()
+    expect send("tablet-1", "new k\n") == "error no_room\n"
+    expect send("tablet-1", "dip 5\nshow 1 0\n") == "ink 5 0 5\nsheet 1 0\nink 5 0 5\n"
+    expect send("other", "dip 7\nnew k\nlift\n") == "ink 7 0 7\nerror no_room\nink 7 0 7\n"
+
+    // Resuming one's own sheet doesn't let go of it.
+    expect send("tablet-1", "resume 1 k\nnew k\n") == "sheet 1 0\nink 5 0 5\nerror no_room\n"
+
+    expect send("tablet-1", "resume 2 k\n") == "sheet 2 0\nink 0 0 0\n"
+    expect send("tablet-1", "new k\n") == "sheet 33 0\nink 0 0 0\n"
+    expect send("tablet-1", "sheets\n") == listing(from_to(2, 33))
+
+    // The tablet whose sheet was taken holds nothing, so that sheet is the next to go.
+    expect send("other", "new k\nsheets\n").ends_with(listing(from_to(3, 34)))
+    expect send("tablet-2", "lift\n") == "error sheet_taken\n"
+  })
+}
+
+type Ending = hang_up | bad_line | long_line | silence | never_reading
+
+test "a connection lets go of its sheet, however it ends" with scenarios {
+  ending = each(Ending.all)
+  with_server(() => {
+    _ = send("leaver", "new k\n" + first_stroke)
+    wait(10m)
+    for number in 2..=32 { _ = send("tablet-{number}", "new k\n") }
+    expect send("other", "new k\n") == "error no_room\n"
+    match ending {
+      :hang_up => close("leaver")
+      :bad_line => _ = send("leaver", "erase\n")
+      :long_line => _ = send("leaver", "x".repeat(300))
+      :silence => wait(20m)
+      :never_reading => _ = write_bytes("leaver", "show 1 0\n".repeat(8), 0s)
+    }
+
+    wait(5m)
+    expect send("other", "new k\nsheets\n").ends_with(listing(from_to(2, 33)))
+  })
+}
+
+test "an older connection's end doesn't cost the newer one its sheet" with scenarios {
+  with_server(() => {
+    hold_every_sheet()
+    _ = send("back", "resume 1 k\n")
+    close("tablet-1")
+    wait(5s)
+    expect send("other", "new k\n") == "error no_room\n"
+    expect send("back", "dip 5\n") == "ink 5 0 5\n"
+  })
+}

@@ -9,6 +9,7 @@ pub type Refusal =
   | bad_number
   | no_sheet
   | wrong_key
+  | no_room
   | sheet_taken
   | sheet_full
   | time_went_back

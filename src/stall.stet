@@ -10,22 +10,29 @@ import ./sheet { SheetKey }
 
 pub shared port Sheets = SharedState<Rack>
 
+// A connection's hold on a sheet. It ends when it's replaced, or however the connection does.
+pub unique type Hold { pass: Pass } cleanup release(pass)
+
 pub fn empty() -> SharedState<Rack> { shared_state.new(Rack()) }
 
 pub fn numbers() -> List<Int> { shared_state.read(Sheets, rack => rack.numbers()) }
 
-pub fn start(key: SheetKey) -> (Pass, Summary) {
-  shared_state.change(Sheets, (rack, _) => rack.start(key))
+pub fn start(key: SheetKey) -> (Hold, Summary) {
+  (pass, summary) = shared_state.change(Sheets, (rack, _) => rack.start(key))
+  (Hold { pass }, summary)
 }
 
-pub fn resume(number: Int, key: SheetKey) -> (Pass, Summary) {
-  shared_state.change(Sheets, (rack, _) => rack.resume(number, key))
+pub fn resume(number: Int, key: SheetKey) -> (Hold, Summary) {
+  (pass, summary) = shared_state.change(Sheets, (rack, _) => rack.resume(number, key))
+  (Hold { pass }, summary)
 }
 
-pub fn draw(pass: Pass, movement: Movement) -> (List<Patch>, Ink) {
-  shared_state.change(Sheets, (rack, _) => rack.draw(pass, movement))
+fn release(pass: Pass) { shared_state.change(Sheets, (rack, _) => rack.release(pass)) }
+
+pub fn draw(hold: Hold, movement: Movement) -> (List<Patch>, Ink) {
+  shared_state.change(Sheets, (rack, _) => rack.draw(hold.pass, movement))
 }
 
 pub fn show(number: Int, from: Whole) -> (List<Patch>, Summary) {
-  shared_state.read(Sheets, rack => rack.show(number, from))
+  shared_state.change(Sheets, (rack, _) => rack.show(number, from))
 }

@@ -7,9 +7,9 @@ import ./ink { Ink }
 import ./patch { Patch }
 import ./path { TimeWentBack }
 import ./protocol { Request }
-import ./rack { Pass, Summary }
+import ./rack { Summary }
 import ./refusal { Refusal }
-import ./stall
+import ./stall { Hold }
 
 const max_line_size = 256
 const max_memory = 4 << 20  // room for the largest reply, as patches and as text
@@ -25,7 +25,7 @@ pub const options: listener.Options = listener.Options {
 data Reply { text: Text, is_last: Bool = false }
 
 // What a connection's movements use: its own brush, until it first takes a sheet.
-type Tool = own(Brush) | sheet(Pass)
+type Tool = own(Brush) | sheet(Hold)
 
 pub fn handle_connection(edit connection: Connection) {
   // Each line is answered once, before the next is read. So a reply can't depend on a later line,
@@ -102,7 +102,7 @@ fn carry_out(edit tool: Tool, request: Request) -> Text {
     :draw(movement) => {
       (patches, ink) = match edit tool {
         :own(brush) => draw_alone(edit brush, movement)
-        :sheet(pass) => stall.draw(pass, movement)
+        :sheet(hold) => stall.draw(hold, movement)
       }
 
       protocol.reply(patches, ink)
@@ -117,9 +117,9 @@ fn carry_out(edit tool: Tool, request: Request) -> Text {
   }
 }
 
-fn take_sheet(edit tool: Tool, take taken: (Pass, Summary)) -> Text {
-  (pass, summary) = take taken
-  tool = :sheet(pass)
+fn take_sheet(edit tool: Tool, take taken: (Hold, Summary)) -> Text {
+  (hold, summary) = take taken
+  tool = :sheet(hold)
   protocol.sheet_reply([], summary)
 }
 
