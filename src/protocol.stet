@@ -23,7 +23,8 @@ pub fn parse_request(line: [u8]) -> Request {
   }
 
   claim if fails refusal {
-    refusal is :bad_line | :bad_position | :bad_pressure | :bad_time | :bad_units | :bad_key
+    refusal is :bad_line | :bad_position | :bad_pressure | :bad_time | :bad_units
+      or refusal is :bad_key | :bad_number
   }
 
   // A bad line costs the tablet its brush, so a command with a bad word never counts as one.
