@@ -44,6 +44,10 @@ fn main() {
     panic("a well-used brush drew a different stroke")
   }
 
+  // Every sheet is filled at once, by tablets that close, so one more has to drop a full sheet.
+  tasks.map_index(32, _ => fill_sheet(port))
+  fill_sheet(port, stalled_screens: 20)
+
   // On Windows, :term is a kill.
   stopped = exec.stop(server, :term, 10s)
   if stopped is not :exited(0) and Process.system() is not :windows {
@@ -88,6 +92,55 @@ fn draw(port: net.Port, commands: [Text]) -> Text {
   }
 
   patches
+}
+
+// Sends one line, and returns the reply's patches and its other lines.
+fn ask(edit connection: listener.Connection, command: Str) -> (Text, Text) {
+  connection.send("{command}\n")
+  var patches = "", ending = ""
+  loop {
+    line = connection.read_line(100).utf8_lossy()
+    if line.starts_with("patch ") { patches.add("{line}\n") } else { ending.add("{line}\n") }
+    if line.starts_with("ink ") or line.starts_with("error ") { return (patches, ending) }
+  }
+}
+
+// Fills a new sheet, and checks that it shows just what was drawn.
+fn fill_sheet(port: net.Port, stalled_screens: Size = 0) {
+  socket = net.connect("127.0.0.1", port)
+  var connection = listener.wrap_outgoing(socket.id(), 30s), drawn = ""
+  started = ask(edit connection, "new k").1
+  number = started.words().get(1) else panic("unexpected reply")
+  screens = List.filled_by(stalled_screens, _ => net.connect("127.0.0.1", port))
+  for _ in 0..20 {
+    // In all, each screen asks for far more than a socket holds, and reads none of it.
+    for screen in screens { _ = Net.write(screen.id(), "show {number} 0\n".repeat(10)) }
+
+    round = ["dip", "down 0 0 0.1 0", "move 1100 0 0.1 3000"]
+    patches = round.map(command => ask(edit connection, command).0).join("")
+    if patches.count("patch") != 10_280 { panic("a round wasn't answered in full") }
+    drawn.add(patches)
+  }
+
+  for command in ["move 0 0 0.1 0", "down 0 0 0.1 0"] {
+    if ask(edit connection, command).1 != "error sheet_full\n" { panic("the sheet isn't full") }
+  }
+
+  lifted = ask(edit connection, "lift").1
+  ink = ask(edit connection, "dip").1
+  if not lifted.starts_with("ink") or not ink.ends_with(" 1000000\n") {
+    panic("a full sheet's brush can't be lifted and dipped")
+  }
+
+  var shown = ""
+  for from in 0..205_600 by 10_240 {
+    (patches, ending) = ask(edit connection, "show {number} {from}")
+    if patches.count("patch") != min(10_240, 205_600 - from) { panic("too many or few are shown") }
+    if ending != "sheet {number} 205600\n{ink}" { panic("unexpected reply") }
+    shown.add(patches)
+  }
+
+  if shown != drawn { panic("the sheet doesn't show what was drawn") }
 }
 
 fn whole(word: Str) -> Int { word.to_int() else panic("not a whole number") }
