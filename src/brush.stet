@@ -105,6 +105,13 @@ pub fn Brush.apply(edit self, movement: Movement) -> List<Patch> uses nothing {
   }
 }
 
+// `apply` in a form that a claim can call.
+pub fn applied(brush: Brush, movement: Movement) -> (Brush, List<Patch>) {
+  var after = copy brush
+  patches = after.apply(movement)
+  (after, patches)
+}
+
 fn paint(edit bristles: [Bristle], edit ink: Ink, steps: [Step]) -> List<Patch> {
   proved require bristles.size == bristle_count
 

@@ -2,7 +2,7 @@
 import net
 import tasks
 import server/listener { Connection }
-import ./brush { Brush, Movement }
+import ./brush { Brush, Movement, applied }
 import ./ink { Ink }
 import ./patch { Patch }
 import ./path { TimeWentBack }
@@ -131,13 +131,6 @@ fn draw_alone(edit brush: Brush, movement: Movement) -> (List<Patch>, Ink) uses 
 // A bad line closes the connection, since the client may be speaking some other protocol.
 fn refuse(refusal: Refusal) -> Reply {
   Reply { text: refusal.line(), is_last: refusal is :bad_line }
-}
-
-// `apply` in a form that a claim can call.
-fn applied(brush: Brush, movement: Movement) -> (Brush, List<Patch>) {
-  var after = copy brush
-  patches = after.apply(movement)
-  (after, patches)
 }
 
 // The listener calls this whenever a connection ends, unless handle_connection returned normally.
