@@ -9,6 +9,16 @@ import server/listener
 import ./stall { Sheets }
 import ./talk
 
+// The rack is reached only through these.
+claim never uses Sheets except [
+  stall.numbers,
+  stall.start,
+  stall.resume,
+  stall.release,
+  stall.draw,
+  stall.show,
+]
+
 data Options is cli.Cli {
   listen: net.Address,  // where tablets connect
 }

@@ -142,10 +142,19 @@ pub spec fn reply_bytes(patches: [Patch], ink: Ink) -> [u8] {
 }
 
 pub fn sheet_reply(patches: [Patch], summary: Summary) -> Text {
+  claim result.bytes == sheet_reply_bytes(patches, summary)
+
   var text = patch_lines(patches)
   text.add("sheet {summary.number} {summary.count}\n")
   text.add(ink_line(summary.ink))
   text
+}
+
+// The very lines that a movement's reply has for these patches, then the sheet and its account.
+pub spec fn sheet_reply_bytes(patches: [Patch], summary: Summary) -> [u8] {
+  patches.flat_map(patch => patch_line(patch).bytes)
+    + "sheet {summary.number} {summary.count}\n".bytes
+    + reply_bytes([], summary.ink)
 }
 
 pub fn sheets_reply(numbers: [Int]) -> Text {
@@ -157,6 +166,8 @@ pub fn sheets_reply(numbers: [Int]) -> Text {
 fn ink_line(ink: Ink) -> Text { "ink {ink.dipped} {ink.laid} {ink.left()}\n" }
 
 fn patch_lines(patches: [Patch]) -> Text {
+  claim result.bytes == patches.flat_map(patch => patch_line(patch).bytes)
+
   var text = ""
   for patch in patches { text.add(patch_line(patch)) }
   text

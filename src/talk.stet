@@ -91,6 +91,20 @@ fn answer(edit tool: Tool, line: [u8]) -> Reply {
     }
   }
 
+  // Only a well-formed line is carried out, and only once. Its outcome is the reply.
+  claim before carry_out(given, request) {
+    protocol.parse_request(line) returns parsed
+      and identical(request, parsed)
+      and identical(given, old tool)
+  }
+
+  claim carry_out.calls.size == if protocol.parse_request(line) succeeds { 1 } else { 0 }
+  claim every carry_out(left, _) returned text { result.text == text and identical(tool, left) }
+  claim every carry_out(_, _) failed refusal {
+    result.text == "error {refusal.name}\n" and identical(tool, old tool)
+  }
+
+  claim never uses stall.Sheets except [carry_out]
   claim result.is_last == (protocol.parse_request(line) fails :bad_line)
 
   request = protocol.parse_request(line) catch refusal { return refuse(refusal) }
@@ -98,6 +112,44 @@ fn answer(edit tool: Tool, line: [u8]) -> Reply {
 }
 
 fn carry_out(edit tool: Tool, request: Request) -> Text {
+  // A refusal leaves the connection the brush or the sheet that it had.
+  claim if fails { identical(tool, old tool) }
+
+  // The rack is asked for just what the tablet asked for, with its key or its own hold.
+  claim before stall.start(key) { request is :new(given) and key == given }
+  claim before stall.resume(number, key) {
+    request is :resume(asked, given) and number == asked and key == given
+  }
+
+  claim before stall.show(number, from) {
+    request is :show(asked, skipped) and number == asked and from == skipped
+  }
+
+  claim before stall.draw(hold, movement) {
+    request is :draw(asked)
+      and identical(movement, asked)
+      and old tool is :sheet(held)
+      and identical(hold, held)
+  }
+
+  claim stall.start.calls.size + stall.resume.calls.size + stall.draw.calls.size <= 1
+
+  // The reply is what the rack answered.
+  claim if succeeds {
+    match request {
+      :draw(_) => old tool is :own(_)
+        or (last stall.draw returned (patches, ink)
+          and result.bytes == protocol.reply_bytes(patches, ink)
+          and identical(tool, old tool))
+      :new(_) => any stall.start(_) returned taken { has_taken(tool, taken, result) }
+      :resume(_, _) => any stall.resume(_, _) returned taken { has_taken(tool, taken, result) }
+      :show(_, _) => last stall.show returned (patches, summary)
+        and result.bytes == protocol.sheet_reply_bytes(patches, summary)
+        and identical(tool, old tool)
+      :sheets => identical(tool, old tool)
+    }
+  }
+
   match request {
     :draw(movement) => {
       (patches, ink) = match edit tool {
@@ -115,6 +167,12 @@ fn carry_out(edit tool: Tool, request: Request) -> Text {
     }
     :sheets => protocol.sheets_reply(stall.numbers())
   }
+}
+
+spec fn has_taken(tool: Tool, taken: (Hold, Summary), reply: Str) -> Bool {
+  tool is :sheet(hold)
+    and identical(hold, taken.0)
+    and reply.bytes == protocol.sheet_reply_bytes([], taken.1)
 }
 
 fn take_sheet(edit tool: Tool, take taken: (Hold, Summary)) -> Text {
