@@ -1,6 +1,6 @@
 # Brush strokes from a stylus
 
-A TCP server that turns a stylus's movements into brush marks. It smooths the path and drags 40 bristles along it, each with its own ink. They spread under pressure, trail through turns, pool when they're slow, and break into streaks when they're fast or nearly dry.
+A TCP server that turns a stylus's movements into brush marks. It smooths the path and drags 40 bristles along it, each with its own ink. They spread under pressure, trail through turns, pool when they're slow, and break into streaks when they're fast or nearly dry. It can keep each visitor's sheet, to resume later or to show on other screens.
 
     stet build
     tmp/main --listen 127.0.0.1:9000
@@ -17,7 +17,7 @@ awk 'BEGIN { print "<svg xmlns=\"http://www.w3.org/2000/svg\" viewBox=\"0 0 600 
 ```
 
 ## The protocol
-Each connection has its own brush, which starts dry and lifted. There's no sign-in, and nothing is saved. The tablet sends lines of text, and needn't wait for a reply before the next, as long as it keeps reading.
+Each connection starts with its own brush, dry and lifted. There's no sign-in, and nothing of a connection is kept until it takes a sheet. The tablet sends lines of text, and needn't wait for a reply before the next, as long as it keeps reading.
 
 | Line | What it does |
 |-|-|
@@ -38,6 +38,67 @@ The reply is up to 10,240 `patch` lines and then an `ink` line, or else one `err
 | `error bad_position`, `bad_pressure`, `bad_time`, `bad_units` or `time_went_back` | The line changed nothing, and the stroke can go on. |
 | `error bad_line` or `server_full` | The connection closes. A bad line isn't a command, or is over 256 bytes. |
 
+## Sheets
+A sheet has a number, a key, its own brush and every patch drawn on it. While a connection holds one, its movements use that brush, and are answered as above. The brush that it had before is gone.
+
+| Line | What it does |
+|-|-|
+| `new KEY` | Makes and holds an empty sheet, with a dry, lifted brush. Numbers count from 1, and aren't reused. |
+| `resume NUMBER KEY` | Holds that sheet, and lifts its brush. Each bristle keeps its ink. |
+| `show NUMBER FROM` | Skips the sheet's first FROM patches, and sends the next 10,240, or as many as there are. It needs no key, and disturbs no stroke. |
+| `sheets` | Replies with one line: `sheets`, then the kept sheets' numbers, lowest first. |
+
+The first three end their replies with `sheet NUMBER COUNT` and that sheet's `ink` line, both as of one moment. COUNT is how many patches it has.
+
+A connection holds a sheet until it closes or takes another, or until another connection resumes it.
+
+These refusals change nothing, and leave the connection open. Malformed words come first, from left to right. Then `sheet_taken` comes before `sheet_full`, and that before `time_went_back`.
+
+| Line | What it means |
+|-|-|
+| `error bad_key` | KEY isn't 1 to 32 ASCII letters and digits. |
+| `error bad_number` | NUMBER or FROM isn't a whole number from 0 to 2^63 - 1. |
+| `error no_sheet` | It was never made, or was dropped. |
+| `error wrong_key` | That isn't the sheet's key. Case matters. |
+| `error sheet_taken` | Another connection resumed the sheet. Movements get this until a `new` or a `resume` succeeds. |
+| `error sheet_full` or `no_room` | See the limits. |
+
+### Limits
+- Once a sheet has 200,000 patches or more, `down` and `move` get `sheet_full`. The movement that reaches the limit is answered and kept in full.
+- The server keeps 32 sheets. Beyond that, `new` drops the unheld sheet that has gone longest unused, or gets `no_room` if all 32 are held, counting the asker's. A use is an accepted `new`, `resume`, `show` or movement.
+- Sheets end when the server stops, and numbers then start again.
+- 32 full sheets take about 330 MB, so give the server at least 512 MB. If it runs short, it closes the connections that use sheets, and may need a restart.
+
+### To resume
+Remember the sheet's number and key. If the Wi-Fi drops, connect again and send `resume`. If COUNT is more than the patches that you have, `show` sends the ones that you missed. Then carry on with a `down`.
+
+```bash
+exec 3<>/dev/tcp/127.0.0.1/9000
+printf '%s\n' 'new lotus' dip 'down 0 0 0.5 0' >&3
+read -r _ number _ <&3
+
+exec 4<>/dev/tcp/127.0.0.1/9000
+echo "resume $number lotus" >&4
+head -2 <&4  # sheet 1 40, and ink 1000000 2600 997400
+```
+
+### To watch
+Find the sheet with `sheets`. Then keep sending `show`, with FROM as the number of patches that you have so far. This prints sheet 1's patches as they're drawn:
+
+```bash
+exec 5<>/dev/tcp/127.0.0.1/9000
+seen=0
+echo 'show 1 0' >&5
+while read -r word rest <&5; do
+  case $word in
+    patch) echo "patch $rest"; seen=$((seen + 1)) ;;
+    sheet) [ "$seen" -lt "${rest#* }" ] || sleep 0.1 ;;
+    ink) echo "show 1 $seen" >&5 ;;
+    *) break ;;
+  esac
+done
+```
+
 ## What's proved and what's tested
 **Proved, of the ink and the marks:**
 - The ink laid down plus the ink left equals the ink dipped, and the ink laid down is exactly what the patches hold.
@@ -48,25 +109,35 @@ The reply is up to 10,240 `patch` lines and then an `ink` line, or else one `err
 - Two brushes with the same ink in each bristle give the same patches for the same `down` and moves, whatever they did before. The same LEFT isn't enough.
 - One movement gives at most 10,240 patches.
 
+**Proved, of each step that reads or changes the sheets:**
+- A sheet's brush does just what a connection's own would. Each movement's patches are added once, in order, after the older ones, and their ink adds up to the sheet's LAID.
+- `show` gives exactly the patches asked for, with that sheet's count and account, and changes nothing but when it was last used.
+- A kept sheet's patches and brush change only by a `resume` with its key, or a movement from its holder. Only `new` and such a `resume` give a hold. Each hold is new, ends any older one on that sheet, and never works again once it has ended.
+- Resuming does to the brush exactly what `lift` does, and letting go of a sheet does nothing to it.
+- The limits of 200,000 patches and 32 sheets hold as above, and each refusal comes just when it should. A sheet is never dropped while there's room, while it's held, or ahead of an unheld one that has gone longer unused. Numbers aren't reused.
+
 **Proved, of a connection:**
-- Its brush starts dry and lifted, and only its own lines change it.
+- Its own brush starts dry and lifted, and only its own lines change it.
 - Each line gets one reply, before the next is read. So a later line can't change a patch that was sent.
-- A well-formed line is read as it was written, and is refused only if it's a `move` that goes back in time within a stroke. Any other line is refused, and a refused line changes nothing.
-- A line that isn't a command is answered before the server hangs up. A bad number in a command never makes it hang up.
-- The reply is just that movement's patches, in order, and then the account, or else one `error` line.
+- A well-formed line is read as it was written, and any other line is refused. A movement of its own brush is refused only if it's a `move` that goes back in time within a stroke. A refused line changes nothing.
+- A line that isn't a command is answered before the server hangs up. A bad number or key in a command never makes it hang up.
+- A movement's reply is just its patches, in order, and then the account, or else one `error` line.
+- The sheets are asked for just what the line says, with the connection's own hold. `show` writes each patch as the very line that a movement does.
 
-The compiler also checks that a reply is worked out from the line and that tablet's brush alone, with no clock, outside randomness or shared state. So the same lines on a new connection give the same replies, whatever other tablets do.
+The compiler also checks that patches are worked out from the movement and the brush alone, with no clock, outside randomness or shared state. So the same movements on a new connection give the same replies, whatever other tablets do.
 
-**Where the proofs stop.** They cover the calls that return, from the line that the listener hands over to the bytes that it's given to send. They don't say that a connection stays open, and they leave it to Stet's library to read and write decimal numbers. They take a bristle's path, and how much ink it asks for, as bristle.stet and path.stet give them. They don't say that every step of the path is painted.
+**Where the proofs stop.** They cover the calls that return, from the line that the listener hands over to the bytes that it's given to send. They don't say that a connection stays open, and they leave it to Stet's library to read and write decimal numbers. They take a bristle's path, and how much ink it asks for, as bristle.stet and path.stet give them. They don't say that every step of the path is painted. The proofs of a connection and those of the sheets meet at stall.stet, which passes each call on through Stet's `shared_state`, and is only tested.
 
 **Only tested:**
 - That a wet brush marks at all, how strokes look, and each patch's shade.
 - That the brush follows the stylus's path, pressure and speed, after pauses, tremors and jumps too.
-- Which error a bad number gets.
+- Which error a bad number or key gets, and how the `sheets` line is written.
+- That a connection lets go of its sheet when it ends or takes another.
+- That a screen which doesn't read holds nobody up.
 - The limits of 256 bytes and 30 minutes, when a connection closes, and shutting down. `server_full` is tested on a listener that has two places.
 - That replies arrive whole, however the lines are split or delayed, and with other tablets drawing.
 
-**Checked at run time:** that arithmetic doesn't overflow, and that a stroke's lengths are finite. A failure would end just that connection.
+**Checked at run time:** that arithmetic doesn't overflow, and that a stroke's lengths are finite. A failure would end just that connection, and leave its sheet as it was.
 
 ## The code
-In src/, talk.stet handles a connection, and protocol.stet its lines. brush.stet applies each movement: path.stet smooths it, bristle.stet says where each bristle goes and how much ink it asks for, ink.stet keeps the account, sharing.stet splits a dip, and patch.stet shades the result. track.stet and repeatable.stet are only there for the claims.
+In src/, talk.stet handles a connection, and protocol.stet its lines. brush.stet applies each movement: path.stet smooths it, bristle.stet says where each bristle goes and how much ink it asks for, ink.stet keeps the account, sharing.stet splits a dip, and patch.stet shades the result. stall.stet shares the sheets among connections, rack.stet has the rules for holding and dropping them, sheet.stet is one sheet, and paper.stet stores its patches. refusal.stet lists the errors. track.stet and repeatable.stet are only there for the claims.

@@ -1,6 +1,7 @@
 // brush --listen HOST:PORT
 //
-// Turns a stylus's movements into brush marks. README.md describes the protocol.
+// Turns a stylus's movements into brush marks, and keeps each visitor's sheet. README.md describes
+// the protocol.
 
 import cli
 import net
