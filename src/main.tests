@@ -1,4 +1,6 @@
 // These tests run the real main on a simulated network and clock.
+import codec
+import sha256
 import tasks
 import server/scenarios { checkpoint, close, send_sigterm, wait, write_bytes }
 import ./brush { Brush, Movement }
@@ -627,5 +629,25 @@ test "any tablets' lines get the replies of a plain model" (actions: Actions) wi
     // The order in which the sheets are dropped shows what counted as a use.
     for tablet in Tablet.all { model.compare(tablet, :hang_up) }
     for _ in 0..32 { model.compare(:c, :new(:peach)) }
+  })
+}
+
+// Six strokes, from fast to slow and from dry to wet, at every tenth of pressure.
+fn varied_line(index: Int) -> Text {
+  sample = "{index * index % 90} {index * 7 % 50} {F64(index % 11) / 10.0} {index * index / 3}"
+  match index % 20 {
+    0 => if index == 60 { "dip\n" } else { "dip 30000\n" }
+    1 => "down {sample}\n"
+    18 => "lift\n"
+    else => "move {sample}\n"
+  }
+}
+
+test "a large brush gives the very bytes that it gave when there was one size" with scenarios {
+  with_server(() => {
+    var replies = sha256.Sha256()
+    for index in 0..120 { replies.add(send("a", varied_line(index))) }
+    expect codec.hex(replies.digest())
+      == "f9a39eab4921f4a780c1cad0a576e0cec66f4dda3aabd89904e637b86412aec9"
   })
 }
