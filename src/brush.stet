@@ -2,7 +2,7 @@
 part repeatable
 
 import ./bristle { Bristle }
-import ./ink { Ink, Units, bristle_capacity, bristle_count, brush_capacity, is_shared_fairly }
+import ./ink { Ink, Units, bristle_count, brush_capacity, is_filled, is_shared_fairly, total_lack }
 import ./patch { Patch }
 import ./path { Path, Sample, Step }
 import ./track { has_followed, last_marks, marks }
@@ -41,7 +41,7 @@ pub fn Brush.apply(edit self, movement: Movement) -> List<Patch> uses nothing {
 
   // Only a dip adds ink, and it adds what was offered or what fits.
   claim @ink.dipped - old @ink.dipped == match movement {
-    :dip(offered) => min(offered, brush_capacity - (old @ink).loads.sum())
+    :dip(offered) => min(offered, total_lack((old @ink).loads, :large))
     else => 0
   }
 
@@ -51,11 +51,11 @@ pub fn Brush.apply(edit self, movement: Movement) -> List<Patch> uses nothing {
     if movement is :dip(_) { load >= earlier } else { load <= earlier }
   }
 
-  claim if movement is :dip(_) { is_shared_fairly((old @ink).loads, @ink.loads) }
+  claim if movement is :dip(_) { is_shared_fairly((old @ink).loads, @ink.loads, :large) }
 
   // A full dip fills every bristle, so the next stroke owes nothing to the earlier ones.
   claim if movement is :dip(offered) and offered >= brush_capacity {
-    every load in @ink.loads { load == bristle_capacity }
+    is_filled((old @ink).loads, @ink.loads, :large)
   }
 
   // A dry brush leaves nothing.
@@ -99,7 +99,7 @@ pub fn Brush.apply(edit self, movement: Movement) -> List<Patch> uses nothing {
     }
     :dip(offered) => {
       @stroke = none
-      @ink.dip(offered)
+      @ink.dip(offered, :large)
       []
     }
   }

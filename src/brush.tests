@@ -1,4 +1,4 @@
-import ./ink { Load }
+import ./ink { Load, bristle_capacity }
 import ./path { Coordinate, Point, Pressure, Time, TimeWentBack }
 
 fn dipped(units: Units = brush_capacity) -> Brush {

@@ -1,8 +1,11 @@
 // The account of a brush's ink, in whole units. Only this module can add ink or take it away.
 import ./sharing { is_enough, share_out }
+import ./size { BrushSize }
 
 pub const bristle_count = 40
-pub const bristle_capacity = 25_000
+
+// The most that there can be at any size.
+pub const bristle_capacity = BrushSize.large.full_load
 pub const brush_capacity = bristle_count * bristle_capacity
 
 pub type BristleIndex = Int where 0 <= it < bristle_count
@@ -32,27 +35,28 @@ pub fn Ink.left(self) -> Int {
   @loads.sum()
 }
 
+// A bristle that was dipped at a larger size may have more than a full load already.
+fn room(load: Load, size: BrushSize) -> Int { max(size.full_load - load, 0) }
+
 // Takes up as much of the offer as fits. Each bristle's share is in proportion to its room.
-pub fn Ink.dip(edit self, offered: Units) {
-  claim @loads.sum() == min((old @loads).sum() + offered, brush_capacity)
+pub fn Ink.dip(edit self, offered: Units, size: BrushSize) {
+  claim @loads.sum() == (old @loads).sum() + min(offered, total_lack(old @loads, size))
   claim @laid == old @laid
-  claim if offered >= brush_capacity {
-    every load in @loads { load == bristle_capacity }
-  }
+  claim if offered >= bristle_count * size.full_load { is_filled(old @loads, @loads, size) }
 
   // No bristle loses ink, so none passes from one to another.
   claim every bristle in 0..bristle_count { @loads[bristle] >= (old @loads)[bristle] }
-  claim is_shared_fairly(old @loads, @loads)
-
-  taken = min(offered, brush_capacity - @left())
+  claim is_shared_fairly(old @loads, @loads, size)
 
   // Shares are rounded down, and what's over is passed along, so the emptiest have to come last.
   order = fullest_first(@loads)
-  shares = share_out(taken, order.map(bristle => bristle_capacity - @loads[bristle]))
+  rooms = order.map(bristle => room(@loads[bristle], size))
+  taken = min(offered, rooms.sum())
+  shares = share_out(taken, rooms)
 
   // Without this step, the claim about a full dip takes a long search.
-  prove if offered >= brush_capacity {
-    every at, bristle in order { @loads[bristle] + shares[at] == bristle_capacity }
+  prove if offered >= bristle_count * size.full_load {
+    every at, share in shares { share == rooms[at] }
   }
 
   for at, bristle in order {
@@ -71,17 +75,28 @@ pub fn Ink.dip(edit self, offered: Units) {
   @dipped += taken
 }
 
+// What a bristle lacks of its part of the 100,000 or 1,000,000 units that README.md gives.
+spec fn lack(load: Load, size: BrushSize) -> Int {
+  full = if size is :small { 2_500 } else { 25_000 }
+  if load < full { full - load } else { 0 }
+}
+
+pub spec fn total_lack(loads: [Load], size: BrushSize) -> Int {
+  loads.sum(load => lack(load, size))
+}
+
+// Whether each bristle got just what it lacked.
+pub spec fn is_filled(before: [Load], after: [Load], size: BrushSize) -> Bool {
+  before.size == after.size
+    and every bristle, load in before { after[bristle] == load + lack(load, size) }
+}
+
 // Whether a dip gave each bristle at least its proportion, rounded down, and never less than it
 // gave a fuller one.
-pub spec fn is_shared_fairly(before: [Load], after: [Load]) -> Bool {
+pub spec fn is_shared_fairly(before: [Load], after: [Load], size: BrushSize) -> Bool {
   before.size == after.size and every bristle, load in before {
     gain = after[bristle] - load
-    is_enough(
-      gain,
-      after.sum() - before.sum(),
-      bristle_capacity - load,
-      brush_capacity - before.sum(),
-    )
+    is_enough(gain, after.sum() - before.sum(), lack(load, size), total_lack(before, size))
       and every other, other_load in before {
         if other_load > load { gain >= after[other] - other_load }
       }
@@ -92,7 +107,10 @@ fn fullest_first(loads: [Load]) -> List<BristleIndex> {
   proved require loads.size == bristle_count
   claim result.size == bristle_count
   claim every bristle in 0..bristle_count { result.has(bristle) }
-  claim result.sum(bristle => bristle_capacity - loads[bristle]) == brush_capacity - loads.sum()
+  claim every size: BrushSize {
+    result.sum(bristle => lack(loads[bristle], size)) == total_lack(loads, size)
+  }
+
   claim every later in 0..bristle_count {
     every earlier in 0..later {
       result[earlier] != result[later] and loads[result[earlier]] >= loads[result[later]]

@@ -54,7 +54,7 @@ test "the wrong count of words is a bad line" {
 
 test "a reply lists the patches, and then the account" {
   var ink = Ink()
-  ink.dip(4000)
+  ink.dip(4000, :large)
   shape = Shape { from: Point { x: 1.0, y: -2.5 }, to: Point { x: 4.0, y: 1.5 }, width: 2.0 }
   patch = Patch { shape, ink: ink.lay(0, 26) }
   expect reply([patch], ink) == "patch 1.00 -2.50 4.00 1.50 2.00 160 26\nink 4000 26 3974\n"
