@@ -2,11 +2,12 @@
 // look of a stroke can be tuned here with no risk to the account. Lengths are in pixels.
 import math { pi }
 import random
-import ./ink { BristleIndex, Load, Units, bristle_capacity, bristle_count }
+import ./ink { BristleIndex, Load, Units, bristle_count }
 import ./patch { Shape, units_per_coat }
 import ./path { Point, Step, mix }
+import ./size { BrushSize }
 
-// The bundle's radius at the lightest touch and at full pressure.
+// A large bundle's radius at the lightest touch and at full pressure.
 const tip_radius = 0.6
 const belly_radius = 20.0
 
@@ -17,7 +18,7 @@ const max_trail = 30.0  // how far the longest bristle bends behind the handle, 
 // A bristle's track, as a share of the bundle's radius. Wet tracks merge, and dry ones part.
 const wet_width = 0.5
 const dry_width = 0.04
-const min_width = 0.5
+const min_width = 0.5  // Unless this shrinks with the brush, it closes the gaps between streaks.
 
 // The coats that a bristle wipes off in passing. A dry track is narrow, but its ink is thick.
 const wet_coats = 0.15
@@ -35,6 +36,7 @@ const grain_length = 5.0
 const settle_ms = 120.0  // Even a dry bristle finds the paper, if it lingers for this long.
 
 pub type Bristle {
+  pub readonly size: BrushSize,
   seed: Int,  // for its streaks, which differ for each bristle and each starting point
   seat: Point,  // its place in a bundle of radius 1
   bend: Point,  // where the bundle's center would be, if every bristle trailed as this one does
@@ -47,18 +49,19 @@ pub type Bristle {
 pub data Contact { shape: Shape, wanted: Units }
 
 // Seats follow a sunflower's spiral, which is evenly filled from whichever side it's dragged.
-pub fn Bristle.new(index: BristleIndex, touch: Step) -> Bristle {
+pub fn Bristle.new(index: BristleIndex, size: BrushSize, touch: Step) -> Bristle {
   angle = F64(index) * pi * (3.0 - 5.0.sqrt())
   distance = ((F64(index) + 0.5) / F64(bristle_count)).sqrt()
   seat = Point { x: angle.cos(), y: angle.sin() } * distance
   start = (touch.position.x + 4099.0 * touch.position.y).to_int() else panic("it's on the paper")
   seed = start * bristle_count + index
-  Bristle { seed, seat, bend: touch.position, tip: touch.position + seat * spread(touch.pressure) }
+  tip = touch.position + seat * spread(size, touch.pressure)
+  Bristle { size, seed, seat, bend: touch.position, tip }
 }
 
 // Returns none if the bristle doesn't touch the paper in this step.
 pub fn Bristle.drag(edit self, step: Step, load: Load) -> Contact? {
-  radius = spread(step.pressure)
+  radius = spread(@size, step.pressure)
   @trail(step)
   from = replace(edit @tip, @bend + @seat * radius)
   if step.pressure < min_pressure {
@@ -69,11 +72,11 @@ pub fn Bristle.drag(edit self, step: Step, load: Load) -> Contact? {
   distance = (@tip - from).length()
   soaked_coats = @soak(distance, step.ms)
   @traveled += distance
-  flow = ink_flow(load, step.speed)
+  flow = ink_flow(@size, load, step.speed)
   if @is_skipping(flow) { return none }
 
   bleed = max_bleed * flow * (@soak_ms / (@soak_ms + bleed_ms)).sqrt()
-  width = max(min_width, radius * mix(dry_width, wet_width, flow)) * (1.0 + bleed)
+  width = max(@size.scale * min_width, radius * mix(dry_width, wet_width, flow)) * (1.0 + bleed)
   shape = Shape { from, to: @tip, width }
   wiped = distance * width * mix(dry_coats, wet_coats, flow.sqrt())
   wanted = ((wiped + shape.area() * soaked_coats) * units_per_coat).ceil()
@@ -81,8 +84,8 @@ pub fn Bristle.drag(edit self, step: Step, load: Load) -> Contact? {
 }
 
 // How freely ink reaches the tip, from 0 to 1. It falls as the bristle empties or hurries.
-fn ink_flow(load: Load, speed: F64) -> F64 {
-  emptiness = 1.0 - F64(load) / F64(bristle_capacity)
+fn ink_flow(size: BrushSize, load: Load, speed: F64) -> F64 {
+  emptiness = 1.0 - F64(load) / F64(size.full_load)
   (1.0 - emptiness.powi(2)) / (1.0 + (speed / streak_speed).powi(3))
 }
 
@@ -113,9 +116,11 @@ fn coats_after(ms: F64) -> F64 { 1.4 * (1.0 + ms / 24.0).ln() }
 // A bristle stays put until the handle pulls it taut, so it cuts inside a turn. The middle ones
 // are the longest, which draws the bundle out into a teardrop.
 fn Bristle.trail(edit self, step: Step) {
-  length = max_trail * step.pressure * mix(1.0, 0.25, @seat.length())
+  length = @size.scale * max_trail * step.pressure * mix(1.0, 0.25, @seat.length())
   behind = @bend - step.position
   if behind.length() > length { @bend = step.position + behind * (length / behind.length()) }
 }
 
-fn spread(pressure: F64) -> F64 { mix(tip_radius, belly_radius, pressure) }
+fn spread(size: BrushSize, pressure: F64) -> F64 {
+  size.scale * mix(tip_radius, belly_radius, pressure)
+}

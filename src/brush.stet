@@ -2,25 +2,30 @@
 part repeatable
 
 import ./bristle { Bristle }
-import ./ink { Ink, Units, bristle_count, brush_capacity, is_filled, is_shared_fairly, total_lack }
+import ./ink { Ink, Load, Units, bristle_count, is_filled, is_shared_fairly, total_lack }
 import ./patch { Patch }
 import ./path { Path, Sample, Step }
+import ./size { BrushSize }
 import ./track { has_followed, last_marks, marks }
 
 const max_patches = 10_240  // as README.md promises, so the claim holds path.stet to it
 
-pub type Movement = down(Sample) | move(Sample) | lift | dip(Units)
+pub type Movement = down(Sample) | move(Sample) | lift | dip(Units) | resize(BrushSize)
 
 // Each stroke starts with fresh bristles, so only the ink carries over from the one before.
-type Stroke { path: Path, bristles: List<Bristle> }
-  claim @bristles.size == bristle_count
+type Stroke {
+  path: Path,
+  bristles: List<Bristle>,
+  supply: List<Load>,  // how much of its ink each bristle may still spend in this stroke
+}
+  claim @bristles.size == bristle_count and @supply.size == bristle_count
 
-pub type Brush { pub readonly ink: Ink, stroke: Stroke? }
+pub type Brush { pub readonly ink: Ink, pub readonly size: BrushSize, stroke: Stroke? }
 
 pub fn Brush.new() -> Brush {
   claim result.is_lifted() and result.ink.dipped == 0 and result.ink.laid == 0
 
-  Brush { ink: Ink(), stroke: none }
+  Brush { ink: Ink(), size: :large, stroke: none }
 }
 
 pub fn Brush.is_lifted(self) -> Bool { @stroke is none }
@@ -41,7 +46,7 @@ pub fn Brush.apply(edit self, movement: Movement) -> List<Patch> uses nothing {
 
   // Only a dip adds ink, and it adds what was offered or what fits.
   claim @ink.dipped - old @ink.dipped == match movement {
-    :dip(offered) => min(offered, total_lack((old @ink).loads, :large))
+    :dip(offered) => min(offered, total_lack((old @ink).loads, @size))
     else => 0
   }
 
@@ -51,11 +56,11 @@ pub fn Brush.apply(edit self, movement: Movement) -> List<Patch> uses nothing {
     if movement is :dip(_) { load >= earlier } else { load <= earlier }
   }
 
-  claim if movement is :dip(_) { is_shared_fairly((old @ink).loads, @ink.loads, :large) }
+  claim if movement is :dip(_) { is_shared_fairly((old @ink).loads, @ink.loads, @size) }
 
   // A full dip fills every bristle, so the next stroke owes nothing to the earlier ones.
-  claim if movement is :dip(offered) and offered >= brush_capacity {
-    is_filled((old @ink).loads, @ink.loads, :large)
+  claim if movement is :dip(offered) and offered >= bristle_count * @size.full_load {
+    is_filled((old @ink).loads, @ink.loads, @size)
   }
 
   // A dry brush leaves nothing.
@@ -65,7 +70,7 @@ pub fn Brush.apply(edit self, movement: Movement) -> List<Patch> uses nothing {
   claim @is_lifted() == match movement {
     :down(_) => false
     :move(_) => (old self).is_lifted()
-    :lift | :dip(_) => true
+    :lift | :dip(_) | :resize(_) => true
   }
 
   // A lifted brush never leaves a mark.
@@ -83,15 +88,16 @@ pub fn Brush.apply(edit self, movement: Movement) -> List<Patch> uses nothing {
   match movement {
     :down(sample) => {
       touch = sample.first_touch()
-      var bristles = List.filled_by(bristle_count, index => Bristle(index, touch))
-      patches = paint(edit bristles, edit @ink, [touch])
-      @stroke = Stroke { path: Path(sample), bristles }
+      var bristles = List.filled_by(bristle_count, index => Bristle(index, @size, touch))
+      var supply = @fresh_supply()
+      patches = paint(edit bristles, edit supply, edit @ink, [touch])
+      @stroke = Stroke { path: Path(sample), bristles, supply }
       patches
     }
     :move(sample) => {
       edit stroke = @stroke else return []
       steps = stroke.path.advance(sample)
-      paint(edit stroke.bristles, edit @ink, steps)
+      paint(edit stroke.bristles, edit stroke.supply, edit @ink, steps)
     }
     :lift => {
       @stroke = none
@@ -99,10 +105,21 @@ pub fn Brush.apply(edit self, movement: Movement) -> List<Patch> uses nothing {
     }
     :dip(offered) => {
       @stroke = none
-      @ink.dip(offered, :large)
+      @ink.dip(offered, @size)
+      []
+    }
+    :resize(size) => {
+      @stroke = none
+      @size = size
       []
     }
   }
+}
+
+// A brush that's made small keeps all of its ink, but a stroke draws on no more than a full load
+// from each bristle. Otherwise the stroke after a full dip would depend on what came before.
+fn Brush.fresh_supply(self) -> List<Load> {
+  @ink.loads.map(load => Load(min(load, @size.full_load)))
 }
 
 // `apply` in a form that a claim can call.
@@ -112,18 +129,23 @@ pub fn applied(brush: Brush, movement: Movement) -> (Brush, List<Patch>) {
   (after, patches)
 }
 
-fn paint(edit bristles: [Bristle], edit ink: Ink, steps: [Step]) -> List<Patch> {
-  proved require bristles.size == bristle_count
+fn paint(
+  edit bristles: [Bristle],
+  edit supply: [Load],
+  edit ink: Ink,
+  steps: [Step],
+) -> List<Patch> {
+  proved require bristles.size == bristle_count and supply.size == bristle_count
 
   claim ink.laid == old ink.laid + result.sum(patch => patch.ink) and ink.dipped == old ink.dipped
   claim result.all(patch => patch.ink > 0) and result.size <= steps.size * bristle_count
 
   // Each bristle paints with its own ink, just as it would with no others beside it.
   spec starts = old bristles
-  spec loads = (old ink).loads
+  spec loads = old supply
   claim identical(result, marks(starts, loads, steps))
   claim every index in 0..bristle_count {
-    has_followed(bristles[index], ink.loads[index], starts[index], loads[index], steps)
+    has_followed(bristles[index], supply[index], starts[index], loads[index], steps)
   }
 
   var patches = List<Patch>()
@@ -132,18 +154,19 @@ fn paint(edit bristles: [Bristle], edit ink: Ink, steps: [Step]) -> List<Patch> 
 
     invariant identical(patches, earlier)
     invariant every index in 0..bristle_count {
-      has_followed(bristles[index], ink.loads[index], starts[index], loads[index], steps[..done])
+      has_followed(bristles[index], supply[index], starts[index], loads[index], steps[..done])
     }
 
     for index in 0..bristle_count {
       invariant identical(patches, earlier + last_marks(starts, loads, steps[..done + 1], index))
       invariant every other in 0..bristle_count {
         taken = steps[..if other < index { done + 1 } else { done }]
-        has_followed(bristles[other], ink.loads[other], starts[other], loads[other], taken)
+        has_followed(bristles[other], supply[other], starts[other], loads[other], taken)
       }
 
-      contact = bristles[index].drag(step, ink.loads[index]) else continue
-      given = ink.lay(index, contact.wanted)
+      contact = bristles[index].drag(step, supply[index]) else continue
+      given = ink.lay(index, min(contact.wanted, supply[index]))
+      supply[index] -= given
       if given > 0 { patches.push(Patch { shape: contact.shape, ink: given }) }
     }
   }

@@ -1,8 +1,8 @@
-import ./ink { Load, bristle_capacity }
+import ./ink { Load, bristle_capacity, brush_capacity }
 import ./path { Coordinate, Point, Pressure, Time, TimeWentBack }
 
-fn dipped(units: Units = brush_capacity) -> Brush {
-  var brush = Brush()
+fn dipped(units: Units = brush_capacity, size: BrushSize = :large) -> Brush {
+  var brush = Brush { ..Brush(), size }
   _ = brush.apply(:dip(units))
   brush
 }
@@ -14,8 +14,8 @@ fn Brush.play(edit self, movements: [Movement]) -> List<Patch> {
 }
 
 // What a full brush leaves.
-fn painted(movements: [Movement]) -> List<Patch> {
-  var brush = dipped()
+fn painted(movements: [Movement], size: BrushSize = :large) -> List<Patch> {
+  var brush = dipped(size: size)
   brush.play(movements)
 }
 
@@ -214,7 +214,7 @@ test "any movements give patches that can be drawn, and the ink adds up" (moveme
     on_paper += ink_in(patches)
     expect on_paper + brush.ink.left() == brush.ink.dipped
     expect patches.all(patch => patch.shape.from.is_finite() and patch.shape.to.is_finite())
-    expect patches.all(patch => 0.2 < patch.shape.width < 30.0)
+    expect patches.all(patch => 0.2 < patch.shape.width / brush.size.scale < 30.0)
   }
 }
 
@@ -225,7 +225,7 @@ test "after a full dip, a stroke is the same whenever it's made" (earlier: [Move
   }
 
   _ = brush.apply(:dip(brush_capacity))
-  expect brush.play(line(start: start)[..4]) == painted(line()[..4])
+  expect brush.play(line(start: start)[..4]) == painted(line()[..4], brush.size)
 }
 
 test "ink stays near a straight move, of any length" (x: Coordinate, y: Coordinate, time: Time) {
@@ -248,7 +248,8 @@ fn with_one_wet(wet: Int, load: Load) -> Brush {
 test "the one wet bristle marks at its own place in the bundle" {
   wet = each(0..bristle_count)
   touch = at(0.0, 0.0, 0)
-  var brush = with_one_wet(wet, bristle_capacity), bristle = Bristle(wet, touch.first_touch())
+  var brush = with_one_wet(wet, bristle_capacity)
+  var bristle = Bristle(wet, :large, touch.first_touch())
   contact = bristle.drag(touch.first_touch(), bristle_capacity) else panic("it's wet")
   expect brush.apply(:down(touch)) == [Patch { shape: contact.shape, ink: contact.wanted }]
   expect brush.ink.loads[wet] == bristle_capacity - contact.wanted
@@ -277,6 +278,7 @@ test "a stroke depends on each bristle's ink, and not on how it came by it" (ear
 
   // The used brush may be in the middle of a stroke, and at a later time.
   var fresh = holding(used.ink.loads)
+  _ = fresh.apply(:resize(used.size))
   expect used.play(line()[..4]) == fresh.play(line()[..4])
 }
 
@@ -312,4 +314,72 @@ test "the same fast stroke streaks differently in another place" {
   here = painted([:down(at(0.0, 0.0, 0)), :move(at(400.0, 0.0, 120))])
   there = painted([:down(at(0.0, 64.0, 0)), :move(at(400.0, 64.0, 120))])
   expect here.map(patch => patch.ink) != there.map(patch => patch.ink)
+}
+
+test "a small brush is about a third as wide, at any pressure" {
+  movements = line(pressure: each(0.05, 0.2, 0.5, 1.0))
+  expect 0.3 < reach(painted(movements, :small)) / reach(painted(movements)) < 0.37
+}
+
+// How far the bristles end up behind the handle.
+fn trail_of(size: BrushSize) -> F64 {
+  400.0 - center(painted(line(), size).last_items(bristle_count)).x
+}
+
+test "a small brush's bristles trail a third as far" {
+  expect 0.3 < trail_of(:small) / trail_of(:large) < 0.37
+}
+
+test "a full small brush's dot is as wet and black as a large one's" {
+  tap: List<Movement> = [:down(at(0.0, 0.0, 0))]
+  small = painted(tap, :small)
+  for index, large in painted(tap) {
+    expect (3.0 * small[index].shape.width - large.shape.width).abs() < 1e-9
+    expect large.shade() <= small[index].shade() < large.shade() + 8
+  }
+}
+
+test "a small brush pools when it's slow" {
+  slow = painted(line(ms_per_sample: 400)[..6], :small)
+  steady = painted(line()[..6], :small)
+  expect ink_in(slow) > 2 * ink_in(steady)
+  expect reach(slow) > reach(steady) + 0.3
+}
+
+test "a small brush streaks when it's fast, even with a light touch" {
+  pressure = each(0.2, 0.8)
+  x = each(150.0, 250.0, 350.0)
+  expect streaks_at(painted(line(pressure: pressure), :small), x) == 1
+  expect streaks_at(painted(line(6, pressure), :small), x) >= 3
+}
+
+test "a small brush runs dry, having written with all the ink that it had at either size" {
+  (size, units) = each((BrushSize.small, 100_000), (BrushSize.large, 1_000_000))
+  var brush = dipped(size: size)
+  _ = brush.apply(:resize(:small))
+  for _ in 0..30 { _ = brush.play(line()) }
+  expect brush.ink.left() == 0 and brush.ink.laid == units
+  expect brush.play(line()).is_empty()
+}
+
+test "a change of size and back leaves each bristle its ink" (loads: [Load; 40]) {
+  var brush = holding(loads)
+  expect brush.apply(:resize(:small)).is_empty() and brush.ink == holding(loads).ink
+  expect brush.apply(:resize(:large)).is_empty() and brush == holding(loads)
+}
+
+test "asking for the size that it has is just a lift" (earlier: [Movement], size: BrushSize) {
+  var brush = dipped(size: size)
+  for movement in earlier + line()[..2] {
+    _ = brush.apply(movement) catch TimeWentBack(_) {}
+  }
+
+  expect applied(brush, :resize(brush.size)) == applied(brush, :lift)
+}
+
+test "a small brush's stroke after a full dip owes nothing to its earlier ink" (loads: [Load; 40]) {
+  long = line(ms_per_sample: 400) + [Movement.move(at(-400.0, 0.0, 20_000))]
+  var brush = holding(loads)
+  patches = brush.play([Movement.resize(:small), :dip(100_000)] + long)
+  expect patches == painted(long, :small) and ink_in(patches) == 100_000
 }

@@ -99,6 +99,8 @@ spec fn spells_movement(words: [Str], movement: Movement) -> Bool {
     :lift => words is ["lift"]
     :dip(units) => (words is ["dip"] and units == 1_000_000)
       or (words is ["dip", word] and word.to_int() == units)
+    :resize(:small) => words is ["brush", "small"]
+    :resize(:large) => words is ["brush", "large"]
   }
 }
 
