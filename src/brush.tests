@@ -383,3 +383,37 @@ test "a small brush's stroke after a full dip owes nothing to its earlier ink" (
   patches = brush.play([Movement.resize(:small), :dip(100_000)] + long)
   expect patches == painted(long, :small) and ink_in(patches) == 100_000
 }
+
+// How opaque the patches make the paper at a point, from 0 to 1.
+fn darkness(patches: [Patch], point: Point) -> F64 {
+  var light = 1.0
+  for patch in patches {
+    shape = patch.shape
+    direction = (shape.to - shape.from).normalize_or_zero()
+    along = (point - shape.from).dot(direction).clamp(0.0, shape.length())
+    if (point - shape.from - direction * along).length() <= shape.width / 2.0 {
+      light *= 1.0 - F64(patch.shade()) / 255.0
+    }
+  }
+
+  1.0 - light
+}
+
+test "a firm stroke is solid black, and 13 to 20 pixels wide if small or about 48 if large" {
+  (size, least, most) = each((BrushSize.small, 13, 20), (BrushSize.large, 47, 49))
+  var brush = Brush()
+  patches = brush.play([
+    :resize(size),
+    :dip(brush_capacity),
+    :down(at(50.0, 50.0, 0, 1.0)),
+    :move(at(250.0, 50.0, 400, 1.0)),
+  ])
+
+  across = List.filled_by(100, y => darkness(patches, Point { x: 150.0, y: F64(y) }))
+  width = across.count(dark => dark > 0.0)
+  expect least <= width <= most
+
+  // At either size, the edges are softer.
+  expect across[50 - width / 3..=50 + width / 3].all(dark => dark > 0.98)
+  expect if size is :small { brush.ink.left() > 60_000 } else { brush.ink.laid == 190_101 }
+}

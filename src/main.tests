@@ -6,6 +6,7 @@ import server/scenarios { checkpoint, close, send_sigterm, wait, write_bytes }
 import ./brush { Brush, Movement }
 import ./path { Sample }
 import ./protocol
+import ./size { BrushSize }
 
 fn with_server(scenario: fn()) {
   scenarios.run(main, settings: ["--listen", "127.0.0.1:8090"], scenario)
@@ -516,6 +517,7 @@ type Action =
   | resume(Number, Word)
   | show(Number, from: u8)
   | dip
+  | resize(BrushSize)
   | down(Offset)
   | move(Offset, time: u8)
   | lift
@@ -596,6 +598,7 @@ fn Model.compare(edit self, tablet: Tablet, action: Action) {
     :resume(number, key) => ("resume {number} {key.name}", @resume(tablet, number, key))
     :show(number, from) => ("show {number} {from}", @show(number, from))
     :dip => ("dip", @draw(tablet, :dip(1_000_000)))
+    :resize(size) => ("brush {size.name}", @draw(tablet, :resize(size)))
     :down(x) => ("down {x} 0 0.5 1", @draw(tablet, :down(sample_at(x, 1))))
     :move(x, time) => ("move {x} 0 0.5 {time}", @draw(tablet, :move(sample_at(x, time))))
     :lift => ("lift", @draw(tablet, :lift))
@@ -649,5 +652,55 @@ test "a large brush gives the very bytes that it gave when there was one size" w
     for index in 0..120 { replies.add(send("a", varied_line(index))) }
     expect codec.hex(replies.digest())
       == "f9a39eab4921f4a780c1cad0a576e0cec66f4dda3aabd89904e637b86412aec9"
+  })
+}
+
+const small_ink = "ink 100000 0 100000\n"
+const large_ink = "ink 1000000 0 1000000\n"
+
+test "a dip fills a brush to what its size holds" with scenarios {
+  with_server(() => {
+    expect send("a", "brush small\n") == "ink 0 0 0\n"
+    expect send("a", "dip 30000\n") == "ink 30000 0 30000\n"
+    expect send("a", "dip 90000\ndip\nbrush large\n") == small_ink.repeat(3)
+    expect send("a", "dip\n") == large_ink
+  })
+}
+
+test "changing size needs no fresh dip, and loses no ink" with scenarios {
+  with_server(() => {
+    expect send("a", "dip 80000\nbrush small\n") == "ink 80000 0 80000\n".repeat(2)
+    expect send("a", "down 0 0 0.5 0\n").count("patch") == 40
+
+    expect send("b", "dip\nbrush small\ndip\n") == large_ink.repeat(3)
+    expect send("b", "down 0 0 0.5 0\n").count("patch") == 40
+  })
+}
+
+test "`brush` lifts the brush" with scenarios {
+  size = each("large", "small")
+  with_server(() => {
+    _ = send("a", "dip\ndown 0 0 0.5 0\n")
+    expect send("a", "brush {size}\nmove 100 0 0.5 200\n") == "ink 1000000 2600 997400\n".repeat(2)
+  })
+}
+
+test "a bad size is refused without spoiling the stroke" with scenarios {
+  with_server(() => {
+    _ = send("a", "dip\ndown 0 0 0.5 0\n")
+    expect send("a", "brush Small\nbrush 3\n") == "error bad_size\n".repeat(2)
+    expect is_reply(send("a", "move 100 0 0.5 200\n"), 1000, first_ink)
+    goodbye = write_bytes("a", "brush\n", 1s)
+    expect goodbye.bytes() == "error bad_line\n" and goodbye.is_closed()
+  })
+}
+
+test "a sheet keeps its brush's size, and a new one starts large" with scenarios {
+  with_server(() => {
+    _ = send("a", "new lotus\nbrush small\n")
+    expect send("b", "resume 1 lotus\n") == "sheet 1 0\nink 0 0 0\n"
+    expect send("a", "brush large\nbrush huge\n") == "error sheet_taken\nerror bad_size\n"
+    expect send("b", "dip\n") == small_ink
+    expect send("b", "new lotus\ndip\n") == "sheet 2 0\nink 0 0 0\n" + large_ink
   })
 }

@@ -7,6 +7,7 @@ import ./path { Coordinate, Point, Pressure, Sample, Time }
 import ./rack { Summary }
 import ./refusal { Refusal }
 import ./sheet { SheetKey }
+import ./size { BrushSize }
 
 pub type Request =
   | draw(Movement)
@@ -24,7 +25,7 @@ pub fn parse_request(line: [u8]) -> Request {
 
   claim if fails refusal {
     refusal is :bad_line | :bad_position | :bad_pressure | :bad_time | :bad_units
-      or refusal is :bad_key | :bad_number
+      or refusal is :bad_size | :bad_key | :bad_number
   }
 
   // A bad line costs the tablet its brush, so a command with a bad word never counts as one.
@@ -37,6 +38,7 @@ pub fn parse_request(line: [u8]) -> Request {
     ["lift"] => :draw(:lift)
     ["dip"] => :draw(:dip(brush_capacity))
     ["dip", units] => :draw(:dip(parse_units(units) else fail Refusal.bad_units))
+    ["brush", size] => :draw(:resize(BrushSize.from_name(size) else fail Refusal.bad_size))
     ["new", key] => :new(parse_key(key))
     ["resume", number, key] => :resume(parse_number(number), parse_key(key))
     ["show", number, from] => :show(parse_number(number), parse_number(from))
@@ -46,7 +48,7 @@ pub fn parse_request(line: [u8]) -> Request {
 }
 
 spec fn is_command(words: [Str]) -> Bool {
-  words is ["down" | "move", _, _, _, _] | ["lift"] | ["dip"] | ["dip", _]
+  words is ["down" | "move", _, _, _, _] | ["lift"] | ["dip"] | ["dip" | "brush", _]
     or words is ["new", _] | ["resume" | "show", _, _] | ["sheets"]
 }
 
@@ -61,6 +63,7 @@ spec fn is_well_formed(words: [Str]) -> Bool {
     }
     ["lift"] | ["dip"] | ["sheets"] => true
     ["dip", units] => is_whole(units)
+    ["brush", "small" | "large"] => true
     ["new", key] => is_key(key)
     ["resume", number, key] => is_whole(number) and is_key(key)
     ["show", number, from] => is_whole(number) and is_whole(from)

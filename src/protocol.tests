@@ -46,6 +46,14 @@ expect parse_request("resume 3 k") is :resume(3, key) and key == "k"
 expect parse_request("resume x a-b") fails Refusal.bad_number
 expect parse_request("resume 0 a-b") fails Refusal.bad_key
 
+expect parse_request("brush small") == :draw(:resize(:small))
+expect parse_request("brush large") == :draw(:resize(:large))
+
+test "`brush` takes just one word, which is one of the two sizes" {
+  expect parse_request("brush {each("Small", "3", "smaller", "nhỏ")}") fails Refusal.bad_size
+  expect parse_request(each("brush", "brush small large", "brush huge 1")) fails Refusal.bad_line
+}
+
 test "the wrong count of words is a bad line" {
   expect parse_request(
     each("new", "new a b", "resume 1", "resume 1 k k", "sheets 1", "show 1", "show x 0 0")

@@ -5,6 +5,7 @@ pub type Refusal =
   | bad_pressure
   | bad_time
   | bad_units
+  | bad_size
   | bad_key
   | bad_number
   | no_sheet

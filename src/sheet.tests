@@ -46,5 +46,6 @@ test "a sheet of 200,000 patches refuses `down` and `move`, whatever their time"
 
   expect sheet.draw(:lift).is_empty() and sheet.draw(:dip(5)).is_empty()
   expect sheet.brush.ink.dipped == 1_000_005
+  expect sheet.draw(:resize(:small)).is_empty() and sheet.brush.size == :small
   expect sheet.draw(:move(at(9.0, 200))) fails Refusal.sheet_full
 }

@@ -22,14 +22,17 @@ fn main() {
   if is_same.has(false) { panic("tablets that drew at once got different strokes") }
 
   most = Int.max_value()
-  _ = draw(port, [
-    "dip {most}",
-    "down -1000000 -1000000 1 0",
-    "move 1000000 1000000 1 0",
-    "dip {most}",
-    "down 1000000 -1000000 1 0",
-    "move -1000000 1000000 1 {most}",
-  ])
+  for size in ["large", "small"] {
+    _ = draw(port, [
+      "dip {most}",
+      "brush {size}",
+      "down -1000000 -1000000 1 0",
+      "move 1000000 1000000 1 0",
+      "dip {most}",
+      "down 1000000 -1000000 1 0",
+      "move -1000000 1000000 1 {most}",
+    ])
+  }
 
   // A minute of scribbling, at 250 samples a second.
   minute = List.filled_by(15_000, index => scribble(index))
@@ -120,6 +123,10 @@ fn fill_sheet(port: net.Port, stalled_screens: Size = 0) {
     patches = round.map(command => ask(edit connection, command).0).join("")
     if patches.count("patch") != 10_280 { panic("a round wasn't answered in full") }
     drawn.add(patches)
+  }
+
+  if ask(edit connection, "brush large").1 != "ink 2752123 1844340 907783\n" {
+    panic("a full sheet's brush can't be given a size")
   }
 
   for command in ["move 0 0 0.1 0", "down 0 0 0.1 0"] {
