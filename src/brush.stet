@@ -21,9 +21,21 @@ type Stroke {
   claim @bristles.size == bristle_count and @supply.size == bristle_count
 
 pub type Brush { pub readonly ink: Ink, pub readonly size: BrushSize, stroke: Stroke? }
+  // A stroke is drawn at the brush's size.
+  claim if @stroke is some(stroke) {
+    every bristle in stroke.bristles { bristle.size == @size }
+  }
+  // It spends only ink that's there, and a large brush holds none back.
+  claim if @stroke is some(stroke) {
+    every index in 0..bristle_count {
+      stroke.supply[index] <= min(@ink.loads[index], @size.full_load)
+        and (@size is :small or stroke.supply[index] == @ink.loads[index])
+    }
+  }
 
 pub fn Brush.new() -> Brush {
   claim result.is_lifted() and result.ink.dipped == 0 and result.ink.laid == 0
+  claim result.size is :large
 
   Brush { ink: Ink(), size: :large, stroke: none }
 }
@@ -63,10 +75,14 @@ pub fn Brush.apply(edit self, movement: Movement) -> List<Patch> uses nothing {
     is_filled((old @ink).loads, @ink.loads, @size)
   }
 
+  // Only a resize changes the size. Otherwise it's just a lift, which leaves each bristle its ink.
+  claim @size == if movement is :resize(size) { size } else { old @size }
+  claim if movement is :lift | :resize(_) { identical(@ink, old @ink) }
+
   // A dry brush leaves nothing.
   claim if succeeds and (old @ink).loads.sum() == 0 { result.is_empty() }
 
-  // Only `down` puts the brush on the paper, and it stays there until it's lifted or dipped.
+  // Only `down` puts the brush on the paper, and only `move` keeps it there.
   claim @is_lifted() == match movement {
     :down(_) => false
     :move(_) => (old self).is_lifted()
@@ -129,6 +145,13 @@ pub fn applied(brush: Brush, movement: Movement) -> (Brush, List<Patch>) {
   (after, patches)
 }
 
+// Whether each bristle has lost just what its supply has.
+spec fn has_spent_alike(earlier: Ink, ink: Ink, earlier_supply: [Load], supply: [Load]) -> Bool {
+  earlier_supply.size == supply.size == bristle_count and every index in 0..bristle_count {
+    earlier.loads[index] - ink.loads[index] == earlier_supply[index] - supply[index]
+  }
+}
+
 fn paint(
   edit bristles: [Bristle],
   edit supply: [Load],
@@ -136,6 +159,7 @@ fn paint(
   steps: [Step],
 ) -> List<Patch> {
   proved require bristles.size == bristle_count and supply.size == bristle_count
+  proved require every index in 0..bristle_count { supply[index] <= ink.loads[index] }
 
   claim ink.laid == old ink.laid + result.sum(patch => patch.ink) and ink.dipped == old ink.dipped
   claim result.all(patch => patch.ink > 0) and result.size <= steps.size * bristle_count
@@ -148,17 +172,22 @@ fn paint(
     has_followed(bristles[index], supply[index], starts[index], loads[index], steps)
   }
 
+  claim has_spent_alike(old ink, ink, loads, supply)
+  claim every index in 0..bristle_count { bristles[index].size == starts[index].size }
+
   var patches = List<Patch>()
   for done, step in steps {
     spec earlier = marks(starts, loads, steps[..done])
 
     invariant identical(patches, earlier)
+    invariant has_spent_alike(old ink, ink, loads, supply)
     invariant every index in 0..bristle_count {
       has_followed(bristles[index], supply[index], starts[index], loads[index], steps[..done])
     }
 
     for index in 0..bristle_count {
       invariant identical(patches, earlier + last_marks(starts, loads, steps[..done + 1], index))
+      invariant has_spent_alike(old ink, ink, loads, supply)
       invariant every other in 0..bristle_count {
         taken = steps[..if other < index { done + 1 } else { done }]
         has_followed(bristles[other], supply[other], starts[other], loads[other], taken)

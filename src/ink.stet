@@ -51,6 +51,8 @@ pub fn Ink.dip(edit self, offered: Units, size: BrushSize) {
   // Shares are rounded down, and what's over is passed along, so the emptiest have to come last.
   order = fullest_first(@loads)
   rooms = order.map(bristle => room(@loads[bristle], size))
+  prove rooms.sum() == total_lack(@loads, size) <= bristle_count * size.full_load
+
   taken = min(offered, rooms.sum())
   shares = share_out(taken, rooms)
 
@@ -91,12 +93,13 @@ pub spec fn is_filled(before: [Load], after: [Load], size: BrushSize) -> Bool {
     and every bristle, load in before { after[bristle] == load + lack(load, size) }
 }
 
-// Whether a dip gave each bristle at least its proportion, rounded down, and never less than it
-// gave a fuller one.
+// Whether a dip gave each bristle at least its proportion, rounded down, no more than it lacked,
+// and never less than it gave a fuller one.
 pub spec fn is_shared_fairly(before: [Load], after: [Load], size: BrushSize) -> Bool {
   before.size == after.size and every bristle, load in before {
     gain = after[bristle] - load
     is_enough(gain, after.sum() - before.sum(), lack(load, size), total_lack(before, size))
+      and gain <= lack(load, size)
       and every other, other_load in before {
         if other_load > load { gain >= after[other] - other_load }
       }

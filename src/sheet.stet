@@ -23,7 +23,10 @@ pub fn Sheet.new(take key: SheetKey) -> Sheet {
 pub spec fn Sheet.has_key(self, key: Str) -> Bool { @key == key }
 
 pub spec fn Sheet.is_blank(self) -> Bool {
-  @paper.patches.is_empty() and @brush.is_lifted() and @brush.ink.dipped == 0
+  @paper.patches.is_empty()
+    and @brush.is_lifted()
+    and @brush.ink.dipped == 0
+    and @brush.size is :large
 }
 
 pub spec fn Sheet.refusal(self, movement: Movement) -> Refusal? {

@@ -53,12 +53,12 @@ pub fn handle_connection(edit connection: Connection) {
 
   claim never uses network.io except [Connection.read_line, Connection.send]
 
-  // It starts with its own brush, dry and lifted, and nothing but its own lines changes its tool.
+  // It starts with its own brush, large, dry and lifted, and only its own lines change its tool.
   claim before answer(given, _) {
     if last answer(left, _) returned _ {
       identical(given, left)
     } else {
-      given is :own(brush) and brush.is_lifted() and brush.ink.dipped == 0
+      given is :own(brush) and brush.is_lifted() and brush.ink.dipped == 0 and brush.size is :large
     }
   }
 
