@@ -22,7 +22,6 @@
 - Ink that doesn't fit in the brush stays in the well, and doesn't count as dipped.
 - A dip is shared in proportion to each bristle's room. Units that don't divide go toward the emptier bristles, so a bristle never gets less than a fuller one does.
 - A small brush's room is counted bristle by bristle: a dip tops up those under 2,500 units, and leaves the rest alone. So if some are over, `dip` can take LEFT past 100,000.
-- In one stroke, a small bristle spends at most 2,500 units, so the stroke runs dry as a freshly dipped one does. What it has over that wets it again at the next `down`.
 - A tap leaves a dot, if its `down` has some pressure. A `down` during a stroke starts a new one, with no line between them.
 - `lift` has no time and draws nothing, so a pause before it pools only if a `move` reports the pause. Smoothing leaves the handle up to 5 pixels short of the last sample, and the bristles trail behind that.
 - Moves within 2 pixels and 16 ms of the last marks get no patches of their own, and count toward the next.

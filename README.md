@@ -1,6 +1,6 @@
 # Brush strokes from a stylus
 
-A TCP server that turns a stylus's movements into brush marks. It smooths the path and drags 40 bristles along it, each with its own ink. They spread under pressure, trail through turns, pool when they're slow, and break into streaks when they're fast or nearly dry. It can keep each visitor's sheet, to resume later or to show on other screens.
+A TCP server that turns a stylus's movements into brush marks. It smooths the path and drags 40 bristles along it, each with its own ink. They spread under pressure, trail through turns, pool when they're slow, and break into streaks when they're fast or nearly dry. The brush can be large, or small for accents and a signature. The server can keep each visitor's sheet, to resume later or to show on other screens.
 
     stet build
     tmp/main --listen 127.0.0.1:9000
@@ -17,17 +17,18 @@ awk 'BEGIN { print "<svg xmlns=\"http://www.w3.org/2000/svg\" viewBox=\"0 0 600 
 ```
 
 ## The protocol
-Each connection starts with its own brush, dry and lifted. There's no sign-in, and nothing of a connection is kept until it takes a sheet. The tablet sends lines of text, and needn't wait for a reply before the next, as long as it keeps reading.
+Each connection starts with its own brush, large, dry and lifted. There's no sign-in, and nothing of a connection is kept until it takes a sheet. The tablet sends lines of text, and needn't wait for a reply before the next, as long as it keeps reading.
 
 | Line | What it does |
 |-|-|
-| `dip` | Lifts the brush and fills it. It holds 1,000,000 units. |
+| `dip` | Lifts the brush and fills it. It holds 1,000,000 units, or 100,000 if it's small. |
 | `dip UNITS` | Lifts the brush and adds that much ink, or as much as fits. |
 | `down X Y PRESSURE TIME` | Puts the brush on the paper, which starts a new stroke. |
 | `move X Y PRESSURE TIME` | Drags the brush. While it's lifted, this does nothing. |
 | `lift` | Takes the brush off the paper. |
+| `brush small`, `brush large` | Lifts the brush and sets its size. It keeps its ink. |
 
-X and Y are pixels from -1,000,000 to 1,000,000, and PRESSURE is from 0 to 1. Those may have fractions. TIME is whole milliseconds from 0 up, by the tablet's clock, and can't go back within a stroke. A wet stroke is about 50 pixels wide at full pressure, and streaks at about 1,500 pixels a second.
+X and Y are pixels from -1,000,000 to 1,000,000, and PRESSURE is from 0 to 1. Those may have fractions. TIME is whole milliseconds from 0 up, by the tablet's clock, and can't go back within a stroke.
 
 The reply is up to 10,240 `patch` lines and then an `ink` line, or else one `error` line.
 
@@ -35,16 +36,26 @@ The reply is up to 10,240 `patch` lines and then an `ink` line, or else one `err
 |-|-|
 | `patch X1 Y1 X2 Y2 WIDTH SHADE UNITS` | Draw a black line with round ends over what's there, at an opacity of SHADE / 255. If its ends meet, it's a disc. It holds UNITS of ink. |
 | `ink DIPPED LAID LEFT` | The ink that this brush has taken up, has laid down and still holds. |
-| `error bad_position`, `bad_pressure`, `bad_time`, `bad_units` or `time_went_back` | The line changed nothing, and the stroke can go on. |
+| `error bad_position`, `bad_pressure`, `bad_time`, `bad_units`, `bad_size` or `time_went_back` | The line changed nothing, and the stroke can go on. |
 | `error bad_line` or `server_full` | The connection closes. A bad line isn't a command, or is over 256 bytes. |
+
+### The two sizes
+| Size | A wet stroke at full pressure | Its bristles trail by up to | A dip fills it to |
+|-|-|-|-|
+| `large` | about 50 pixels wide | about 30 pixels | 1,000,000 units, or 25,000 a bristle |
+| `small` | about 16 pixels wide | about 10 pixels | 100,000 units, or 2,500 a bristle |
+
+When full, they're as wet and black as each other, and both streak at about 1,500 pixels a second. Any other size, such as `Small`, gets `bad_size`.
+
+Changing size needs no fresh dip, and loses no ink. So a brush that was dipped while large can be small with more than 100,000 units LEFT. A dip adds nothing to a bristle that has 2,500 or more. One small stroke takes at most that much from it, and the rest waits for the next `down`.
 
 ## Sheets
 A sheet has a number, a key, its own brush and every patch drawn on it. While a connection holds one, its movements use that brush, and are answered as above. The brush that it had before is gone.
 
 | Line | What it does |
 |-|-|
-| `new KEY` | Makes and holds an empty sheet, with a dry, lifted brush. Numbers count from 1, and aren't reused. |
-| `resume NUMBER KEY` | Holds that sheet, and lifts its brush. Each bristle keeps its ink. |
+| `new KEY` | Makes and holds an empty sheet, with a large, dry, lifted brush. Numbers count from 1, and aren't reused. |
+| `resume NUMBER KEY` | Holds that sheet, and lifts its brush. The brush keeps its size, and each bristle its ink. |
 | `show NUMBER FROM` | Skips the sheet's first FROM patches, and sends the next 10,240, or as many as there are. It needs no key, and disturbs no stroke. |
 | `sheets` | Replies with one line: `sheets`, then the kept sheets' numbers, lowest first. |
 
@@ -66,6 +77,7 @@ These refusals change nothing, and leave the connection open. Malformed words co
 ### Limits
 - Once a sheet has 200,000 patches or more, `down` and `move` get `sheet_full`. The movement that reaches the limit is answered and kept in full.
 - The server keeps 32 sheets. Beyond that, `new` drops the unheld sheet that has gone longest unused, or gets `no_room` if all 32 are held, counting the asker's. A use is an accepted `new`, `resume`, `show` or movement.
+- A tablet that vanishes without closing its connection holds its sheet for up to 30 minutes. `resume` works meanwhile, but the sheet can't be dropped to make room.
 - Sheets end when the server stops, and numbers then start again.
 - 32 full sheets take about 330 MB, so give the server at least 512 MB. If it runs short, it closes the connections that use sheets, and may need a restart.
 
@@ -103,10 +115,11 @@ done
 **Proved, of the ink and the marks:**
 - The ink laid down plus the ink left equals the ink dipped, and the ink laid down is exactly what the patches hold.
 - Only a dip adds ink, and it adds what was offered or what fits. Every patch holds some ink, and a dry brush leaves nothing.
-- A dip gives each bristle at least its proportion by room, rounded down, and never less than it gives a fuller one. A full dip fills them all.
+- A dip gives each bristle at least its proportion by room, rounded down, no more than it has room for at the brush's size, and never less than it gives a fuller one. A full dip fills them all.
+- Every brush starts large, and only `brush` changes its size. That lifts it and leaves each bristle its ink, so a stroke has one size from start to end.
 - Each bristle paints with its own ink, just as it would alone, and ink never passes from one to another.
 - A lifted brush leaves no mark, and only `down` puts it back on the paper.
-- Two brushes with the same ink in each bristle give the same patches for the same `down` and moves, whatever they did before. The same LEFT isn't enough.
+- Two brushes of one size, with the same ink in each bristle, give the same patches for the same `down` and moves, whatever they did before. The same LEFT isn't enough. What a small bristle has over 2,500 units makes no difference to that stroke.
 - One movement gives at most 10,240 patches.
 
 **Proved, of each step that reads or changes the sheets:**
@@ -120,7 +133,7 @@ done
 - Its own brush starts dry and lifted, and only its own lines change it.
 - Each line gets one reply, before the next is read. So a later line can't change a patch that was sent.
 - A well-formed line is read as it was written, and any other line is refused. A movement of its own brush is refused only if it's a `move` that goes back in time within a stroke. A refused line changes nothing.
-- A line that isn't a command is answered before the server hangs up. A bad number or key in a command never makes it hang up.
+- A line that isn't a command is answered before the server hangs up. A bad number, size or key in a command never makes it hang up.
 - A movement's reply is just its patches, in order, and then the account, or else one `error` line.
 - The sheets are asked for just what the line says, with the connection's own hold. `show` writes each patch as the very line that a movement does.
 
@@ -129,9 +142,11 @@ The compiler also checks that patches are worked out from the movement and the b
 **Where the proofs stop.** They cover the calls that return, from the line that the listener hands over to the bytes that it's given to send. They don't say that a connection stays open, and they leave it to Stet's library to read and write decimal numbers. They take a bristle's path, and how much ink it asks for, as bristle.stet and path.stet give them. They don't say that every step of the path is painted. The proofs of a connection and those of the sheets meet at stall.stet, which passes each call on through Stet's `shared_state`, and is only tested.
 
 **Only tested:**
-- That a wet brush marks at all, how strokes look, and each patch's shade.
+- That a wet brush marks at all, how strokes look at each size, and each patch's shade.
+- That a brush which has never been small gives the same bytes as before there were two sizes.
+- That a brush which is made small goes on to use all of its ink.
 - That the brush follows the stylus's path, pressure and speed, after pauses, tremors and jumps too.
-- Which error a bad number or key gets, and how the `sheets` line is written.
+- Which error a bad number, size or key gets, and how the `sheets` line is written.
 - That a connection lets go of its sheet when it ends or takes another.
 - That a screen which doesn't read holds nobody up.
 - The limits of 256 bytes and 30 minutes, when a connection closes, and shutting down. `server_full` is tested on a listener that has two places.
@@ -140,4 +155,4 @@ The compiler also checks that patches are worked out from the movement and the b
 **Checked at run time:** that arithmetic doesn't overflow, and that a stroke's lengths are finite. A failure would end just that connection, and leave its sheet as it was.
 
 ## The code
-In src/, talk.stet handles a connection, and protocol.stet its lines. brush.stet applies each movement: path.stet smooths it, bristle.stet says where each bristle goes and how much ink it asks for, ink.stet keeps the account, sharing.stet splits a dip, and patch.stet shades the result. stall.stet shares the sheets among connections, rack.stet has the rules for holding and dropping them, sheet.stet is one sheet, and paper.stet stores its patches. refusal.stet lists the errors. track.stet and repeatable.stet are only there for the claims.
+In src/, talk.stet handles a connection, and protocol.stet its lines. brush.stet applies each movement: path.stet smooths it, bristle.stet says where each bristle goes and how much ink it asks for, ink.stet keeps the account, sharing.stet splits a dip, and patch.stet shades the result. size.stet has what differs between the sizes. stall.stet shares the sheets among connections, rack.stet has the rules for holding and dropping them, sheet.stet is one sheet, and paper.stet stores its patches. refusal.stet lists the errors. track.stet and repeatable.stet are only there for the claims.
