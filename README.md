@@ -114,8 +114,9 @@ done
 ## What's proved and what's tested
 **Proved, of the ink and the marks:**
 - The ink laid down plus the ink left equals the ink dipped, and the ink laid down is exactly what the patches hold.
-- Only a dip adds ink, and it adds what was offered or what fits. Every patch holds some ink, and a dry brush leaves nothing.
-- A dip gives each bristle at least its proportion by room, rounded down, no more than it has room for at the brush's size, and never less than it gives a fuller one. A full dip fills them all.
+- Every patch holds some ink, and a dry brush leaves nothing.
+- Only a dip adds ink, and it adds what was offered or what fits. Room is counted bristle by bristle, so a dip can take a small brush past 100,000 units.
+- A dip is shared among the bristles in proportion to their room. Each gets at least its share, rounded down, and never less than a fuller one gets. None gets more than it has room for, and a full dip fills them all.
 - Every brush starts large, and only `brush` changes its size. That lifts it and leaves each bristle its ink, so a stroke has one size from start to end.
 - Each bristle paints with its own ink, just as it would alone, and ink never passes from one to another.
 - A lifted brush leaves no mark, and only `down` puts it back on the paper.
@@ -125,28 +126,35 @@ done
 **Proved, of each step that reads or changes the sheets:**
 - A sheet's brush does just what a connection's own would. Each movement's patches are added once, in order, after the older ones, and their ink adds up to the sheet's LAID.
 - `show` gives exactly the patches asked for, with that sheet's count and account, and changes nothing but when it was last used.
-- A kept sheet's patches and brush change only by a `resume` with its key, or a movement from its holder. Only `new` and such a `resume` give a hold. Each hold is new, ends any older one on that sheet, and never works again once it has ended.
+- A kept sheet's patches and brush change only by a `resume` with its key, or a movement from its holder.
+- A sheet has one holder at a time. Only `new`, or a `resume` with its key, makes a holder, and an earlier holder can't draw on it again without resuming.
 - Resuming does to the brush exactly what `lift` does, and letting go of a sheet does nothing to it.
-- The limits of 200,000 patches and 32 sheets hold as above, and each refusal comes just when it should. A sheet is never dropped while there's room, while it's held, or ahead of an unheld one that has gone longer unused. Numbers aren't reused.
+- The limits of 200,000 patches and 32 sheets hold as above, and the sheets refuse a step just when they should. A sheet is never dropped while there's room, while it's held, or ahead of an unheld one that has gone longer unused. Numbers aren't reused.
 
 **Proved, of a connection:**
 - Its own brush starts dry and lifted, and only its own lines change it.
 - Each line gets one reply, before the next is read. So a later line can't change a patch that was sent.
-- A well-formed line is read as it was written, and any other line is refused. A movement of its own brush is refused only if it's a `move` that goes back in time within a stroke. A refused line changes nothing.
-- A line that isn't a command is answered before the server hangs up. A bad number, size or key in a command never makes it hang up.
+- A well-formed line is read as it was written. Any other line is refused, and changes nothing.
+- A movement of its own brush is refused only if it's a `move` that goes back in time within a stroke. That changes nothing either.
+- The only refusal of a line that closes the connection is `bad_line`, and it's sent before the close. A bad number, size or key gets another error, unless the line isn't UTF-8 or is too long.
 - A movement's reply is just its patches, in order, and then the account, or else one `error` line.
-- The sheets are asked for just what the line says, with the connection's own hold. `show` writes each patch as the very line that a movement does.
+- It asks the sheets for nothing but what the line says, and draws only on the sheet that it holds. The patches, counts and ink that it reports for a sheet are what the sheets answered.
+- `show` writes each patch as the very line that a movement does.
 
 The compiler also checks that patches are worked out from the movement and the brush alone, with no clock, outside randomness or shared state. So the same movements on a new connection give the same replies, whatever other tablets do.
 
-**Where the proofs stop.** They cover the calls that return, from the line that the listener hands over to the bytes that it's given to send. They don't say that a connection stays open, and they leave it to Stet's library to read and write decimal numbers. They take a bristle's path, and how much ink it asks for, as bristle.stet and path.stet give them. They don't say that every step of the path is painted. The proofs of a connection and those of the sheets meet at stall.stet, which passes each call on through Stet's `shared_state`, and is only tested.
+**Where the proofs stop:**
+- They cover lines of up to 256 bytes, from when a line has been read to when its reply is ready to send. They don't say that a reply arrives, or that a connection stays open. One that begins as HTTP or TLS is closed with no reply, and so is one whose line fails at run time.
+- The sheets' rules and a connection's are proved apart, and what joins them is only tested. That includes refusals: it isn't proved that a tablet gets an error about a sheet only when the sheets refused its line, or that it gets the right one.
+- They don't say where a bristle goes, how much ink it asks for, or that every step of the path is painted.
+- They leave it to Stet's library to read and write decimal numbers.
 
 **Only tested:**
 - That a wet brush marks at all, how strokes look at each size, and each patch's shade.
 - That a brush which has never been small gives the same bytes as before there were two sizes.
 - That a brush which is made small goes on to use all of its ink.
 - That the brush follows the stylus's path, pressure and speed, after pauses, tremors and jumps too.
-- Which error a bad number, size or key gets, and how the `sheets` line is written.
+- Which error a bad number, size or key gets, and the reply to `sheets`.
 - That a connection lets go of its sheet when it ends or takes another.
 - That a screen which doesn't read holds nobody up.
 - The limits of 256 bytes and 30 minutes, when a connection closes, and shutting down. `server_full` is tested on a listener that has two places.
