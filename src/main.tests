@@ -704,3 +704,32 @@ test "a sheet keeps its brush's size, and a new one starts large" with scenarios
     expect send("b", "new lotus\ndip\n") == "sheet 2 0\nink 0 0 0\n" + large_ink
   })
 }
+
+test "a brush that's made small gives its spare ink back to the well" with scenarios {
+  with_server(() => {
+    expect send("a", "dip\nbrush small\nbrush large\n") == large_ink + small_ink.repeat(2)
+    expect send("a", "dip\n") == large_ink
+    _ = send("a", "down 0 0 0.5 0\n")
+    expect send("a", "brush small\n") == "ink 102600 2600 100000\n"
+  })
+}
+
+test "spare ink is counted bristle by bristle" with scenarios {
+  with_server(() => {
+    drawn = send("a", "dip\ndown 0 0 1 0\nmove 1200 0 1 2400\nmove 1500 0 1 3000\n")
+    expect drawn.ends_with("ink 1000000 903769 96231\n")
+    expect send("a", "brush small\n") == "ink 999138 903769 95369\n"
+    expect send("a", "dip\n") == "ink 1003769 903769 100000\n"
+  })
+}
+
+test "a full dip resets a small brush, for every later stroke" with scenarios {
+  stroke = "down 0 0 1 0\nmove 400 0 1 800\n"
+  with_server(() => {
+    _ = send("a", "brush small\ndip\n")
+    _ = send("b", "dip\nbrush small\ndip\n")
+    for lines in [stroke, stroke, "brush large\n", stroke] {
+      expect send("a", lines) == send("b", lines)
+    }
+  })
+}
