@@ -21,6 +21,11 @@ type Stroke {
   claim @bristles.size == bristle_count and @supply.size == bristle_count
 
 pub type Brush { pub readonly ink: Ink, pub readonly size: BrushSize, stroke: Stroke? }
+  // A small brush never holds more than 100,000 units, nor any bristle more than its part of them.
+  claim if @size is :small {
+    every load in @ink.loads { load <= 2_500 }
+  }
+  claim if @size is :small { @ink.loads.sum() <= 100_000 }
   // A stroke is drawn at the brush's size.
   claim if @stroke is some(stroke) {
     every bristle in stroke.bristles { bristle.size == @size }

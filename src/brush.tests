@@ -228,6 +228,25 @@ test "after a full dip, a stroke is the same whenever it's made" (earlier: [Move
   expect brush.play(line(start: start)[..4]) == painted(line()[..4], brush.size)
 }
 
+type Movements = List<Movement> where it.size <= 8
+
+test "after a full dip, any movements give the same patches, whatever came before" (
+  earlier: Movements,
+  size: BrushSize,
+  later: Movements,
+) {
+  var used = dipped(), fresh = dipped(size: size)
+  for movement in earlier + [Movement.resize(size), :dip(brush_capacity)] {
+    _ = used.apply(movement) catch TimeWentBack(_) {}
+  }
+
+  for movement in later + line()[..2] + line()[..2] {
+    expected = fresh.apply(movement) catch TimeWentBack(_) { continue }
+    expect used.apply(movement) == expected
+    expect used.ink.loads == fresh.ink.loads
+  }
+}
+
 test "ink stays near a straight move, of any length" (x: Coordinate, y: Coordinate, time: Time) {
   patches = painted([:down(at(0.0, 0.0, 0)), :move(at(x, y, time))])
   expect patches.all(patch => min(x, 0.0) - 50.0 < patch.shape.to.x < max(x, 0.0) + 50.0)
