@@ -1,13 +1,13 @@
 # Notes
 
 ## Open questions
-- What should become of the ink that doesn't fit when a brush is made small? Wiping it off would break rule 1, and evening it out would break rule 7. Here each bristle keeps what it has over its 2,500 units, for later strokes, so a small brush's LEFT can be over 100,000. It could instead go back to the well, but DIPPED would then fall, and going back to large would need a dip.
+None.
 
 ## Rules that must always hold
 1. The ink in the patches that a brush drew, plus the ink left in it, equals the ink dipped, in whole units.
 2. A lifted brush never leaves a mark.
 3. A patch that I was sent is never changed or taken back, whatever I do next.
-4. The same movements always give the same stroke, if the size is the same and each bristle starts it with the same ink to spend. That's so after the same movements on a new connection or a new sheet, and for the stroke after any full dip.
+4. The same movements always give the same strokes, if the size is the same and each bristle starts with the same ink. That's so on a new connection or a new sheet, and for every stroke after a full dip at a given size, whatever the brush did before.
 5. There's no mark without ink: a dry brush leaves nothing.
 6. Nobody else's tablet can affect my brush, except by resuming my sheet with its key.
 7. Each bristle paints with its own ink, and ink never passes from one to another.
@@ -17,11 +17,11 @@
 11. A screen that reads slowly, or never, doesn't hold up anyone's drawing.
 12. A brush that has never been made small gives exactly the answers that it gave before there were two sizes.
 13. Only an accepted `brush` line changes a brush's size, so each stroke has one size from start to end.
+14. A small brush never holds more than 100,000 units.
 
 ## Other rules
 - Ink that doesn't fit in the brush stays in the well, and doesn't count as dipped.
 - A dip is shared in proportion to each bristle's room. Units that don't divide go toward the emptier bristles, so a bristle never gets less than a fuller one does.
-- A small brush's room is counted bristle by bristle: a dip tops up those under 2,500 units, and leaves the rest alone. So if some are over, `dip` can take LEFT past 100,000.
 - A tap leaves a dot, if its `down` has some pressure. A `down` during a stroke starts a new one, with no line between them.
 - `lift` has no time and draws nothing, so a pause before it pools only if a `move` reports the pause. Smoothing leaves the handle up to 5 pixels short of the last sample, and the bristles trail behind that.
 - Moves within 2 pixels and 16 ms of the last marks get no patches of their own, and count toward the next.

@@ -26,7 +26,7 @@ Each connection starts with its own brush, large, dry and lifted. There's no sig
 | `down X Y PRESSURE TIME` | Puts the brush on the paper, which starts a new stroke. |
 | `move X Y PRESSURE TIME` | Drags the brush. While it's lifted, this does nothing. |
 | `lift` | Takes the brush off the paper. |
-| `brush small`, `brush large` | Lifts the brush and sets its size. It keeps its ink. |
+| `brush small`, `brush large` | Lifts the brush and sets its size. It keeps the ink that fits. |
 
 X and Y are pixels from -1,000,000 to 1,000,000, and PRESSURE is from 0 to 1. Those may have fractions. TIME is whole milliseconds from 0 up, by the tablet's clock, and can't go back within a stroke.
 
@@ -35,7 +35,7 @@ The reply is up to 10,240 `patch` lines and then an `ink` line, or else one `err
 | Line | What it means |
 |-|-|
 | `patch X1 Y1 X2 Y2 WIDTH SHADE UNITS` | Draw a black line with round ends over what's there, at an opacity of SHADE / 255. If its ends meet, it's a disc. It holds UNITS of ink. |
-| `ink DIPPED LAID LEFT` | The ink that this brush has taken up, has laid down and still holds. |
+| `ink DIPPED LAID LEFT` | The ink that this brush has taken up, has laid down and still holds. DIPPED can fall, at `brush small`. |
 | `error bad_position`, `bad_pressure`, `bad_time`, `bad_units`, `bad_size` or `time_went_back` | The line changed nothing, and the stroke can go on. |
 | `error bad_line` or `server_full` | The connection closes. A bad line isn't a command, or is over 256 bytes. |
 
@@ -47,7 +47,7 @@ The reply is up to 10,240 `patch` lines and then an `ink` line, or else one `err
 
 When full, they're as wet and black as each other, and both streak at about 1,500 pixels a second. Any other size, such as `Small`, gets `bad_size`.
 
-Changing size needs no fresh dip, and loses no ink. So a brush that was dipped while large can be small with more than 100,000 units LEFT. A dip adds nothing to a bristle that has 2,500 or more. One small stroke takes at most that much from it, and the rest waits for the next `down`.
+Changing size needs no fresh dip. At `brush small`, whatever each bristle has over 2,500 units goes back to the well, and comes off DIPPED. LAID doesn't change, and bristles with less keep what they have. `brush large` doesn't bring that ink back.
 
 ## Sheets
 A sheet has a number, a key, its own brush and every patch drawn on it. While a connection holds one, its movements use that brush, and are answered as above. The brush that it had before is gone.
@@ -115,12 +115,13 @@ done
 **Proved, of the ink and the marks:**
 - The ink laid down plus the ink left equals the ink dipped, and the ink laid down is exactly what the patches hold.
 - Every patch holds some ink, and a dry brush leaves nothing.
-- Only a dip adds ink, and it adds what was offered or what fits. Room is counted bristle by bristle, so a dip can take a small brush past 100,000 units.
+- Only a dip adds ink, and it adds what was offered or what fits.
+- A small brush never holds more than 100,000 units, or 2,500 in a bristle.
 - A dip is shared among the bristles in proportion to their room. Each gets at least its share, rounded down, and never less than a fuller one gets. None gets more than it has room for, and a full dip fills them all.
-- Every brush starts large, and only `brush` changes its size. That lifts it and leaves each bristle its ink, so a stroke has one size from start to end.
+- Every brush starts large, and only `brush` changes its size. That lifts it, so a stroke has one size from start to end. Each bristle keeps as much of its ink as fits, and nothing else lowers DIPPED.
 - Each bristle paints with its own ink, just as it would alone, and ink never passes from one to another.
 - A lifted brush leaves no mark, and only `down` puts it back on the paper.
-- Two brushes of one size, with the same ink in each bristle, give the same patches for the same `down` and moves, whatever they did before. The same LEFT isn't enough. What a small bristle has over 2,500 units makes no difference to that stroke.
+- Two brushes of one size, with the same ink in each bristle, give the same patches for the same `down` and moves, whatever they did before. The same LEFT isn't enough.
 - One movement gives at most 10,240 patches.
 
 **Proved, of each step that reads or changes the sheets:**
@@ -152,7 +153,7 @@ The compiler also checks that patches are worked out from the movement and the b
 **Only tested:**
 - That a wet brush marks at all, how strokes look at each size, and each patch's shade.
 - That a brush which has never been small gives the same bytes as before there were two sizes.
-- That a brush which is made small goes on to use all of its ink.
+- That a small brush goes on to use all of its ink.
 - That the brush follows the stylus's path, pressure and speed, after pauses, tremors and jumps too.
 - Which error a bad number, size or key gets, and the reply to `sheets`.
 - That a connection lets go of its sheet when it ends or takes another.

@@ -2,7 +2,7 @@
 part repeatable
 
 import ./bristle { Bristle }
-import ./ink { Ink, Load, Units, bristle_count, is_filled, is_shared_fairly, total_lack }
+import ./ink { Ink, Units, bristle_count, capacity, is_shared_fairly, total_lack }
 import ./patch { Patch }
 import ./path { Path, Sample, Step }
 import ./size { BrushSize }
@@ -13,12 +13,8 @@ const max_patches = 10_240  // as README.md promises, so the claim holds path.st
 pub type Movement = down(Sample) | move(Sample) | lift | dip(Units) | resize(BrushSize)
 
 // Each stroke starts with fresh bristles, so only the ink carries over from the one before.
-type Stroke {
-  path: Path,
-  bristles: List<Bristle>,
-  supply: List<Load>,  // how much of its ink each bristle may still spend in this stroke
-}
-  claim @bristles.size == bristle_count and @supply.size == bristle_count
+type Stroke { path: Path, bristles: List<Bristle> }
+  claim @bristles.size == bristle_count
 
 pub type Brush { pub readonly ink: Ink, pub readonly size: BrushSize, stroke: Stroke? }
   // A small brush never holds more than 100,000 units, nor any bristle more than its part of them.
@@ -29,13 +25,6 @@ pub type Brush { pub readonly ink: Ink, pub readonly size: BrushSize, stroke: St
   // A stroke is drawn at the brush's size.
   claim if @stroke is some(stroke) {
     every bristle in stroke.bristles { bristle.size == @size }
-  }
-  // It spends only ink that's there, and a large brush holds none back.
-  claim if @stroke is some(stroke) {
-    every index in 0..bristle_count {
-      stroke.supply[index] <= min(@ink.loads[index], @size.full_load)
-        and (@size is :small or stroke.supply[index] == @ink.loads[index])
-    }
   }
 
 pub fn Brush.new() -> Brush {
@@ -61,9 +50,10 @@ pub fn Brush.apply(edit self, movement: Movement) -> List<Patch> uses nothing {
     result.all(patch => patch.ink > 0) and result.size <= max_patches
   }
 
-  // Only a dip adds ink, and it adds what was offered or what fits.
+  // Only a dip adds ink, and it adds what was offered or what fits. Only a resize gives any back.
   claim @ink.dipped - old @ink.dipped == match movement {
     :dip(offered) => min(offered, total_lack((old @ink).loads, @size))
+    :resize(_) => @ink.loads.sum() - (old @ink).loads.sum()
     else => 0
   }
 
@@ -75,14 +65,17 @@ pub fn Brush.apply(edit self, movement: Movement) -> List<Patch> uses nothing {
 
   claim if movement is :dip(_) { is_shared_fairly((old @ink).loads, @ink.loads, @size) }
 
-  // A full dip fills every bristle, so the next stroke owes nothing to the earlier ones.
-  claim if movement is :dip(offered) and offered >= bristle_count * @size.full_load {
-    is_filled((old @ink).loads, @ink.loads, @size)
+  // A full dip leaves every bristle just full, so later strokes owe nothing to the earlier ones.
+  claim if movement is :dip(offered) and offered >= bristle_count * capacity(@size) {
+    every load in @ink.loads { load == capacity(@size) }
   }
 
-  // Only a resize changes the size. Otherwise it's just a lift, which leaves each bristle its ink.
+  // Only a resize changes the size. It's a lift, in which each bristle keeps what it can hold.
   claim @size == if movement is :resize(size) { size } else { old @size }
-  claim if movement is :lift | :resize(_) { identical(@ink, old @ink) }
+  claim if movement is :lift { identical(@ink, old @ink) }
+  claim if movement is :resize(_) {
+    every index, load in @ink.loads { load == min((old @ink).loads[index], capacity(@size)) }
+  }
 
   // A dry brush leaves nothing.
   claim if succeeds and (old @ink).loads.sum() == 0 { result.is_empty() }
@@ -110,15 +103,14 @@ pub fn Brush.apply(edit self, movement: Movement) -> List<Patch> uses nothing {
     :down(sample) => {
       touch = sample.first_touch()
       var bristles = List.filled_by(bristle_count, index => Bristle(index, @size, touch))
-      var supply = @fresh_supply()
-      patches = paint(edit bristles, edit supply, edit @ink, [touch])
-      @stroke = Stroke { path: Path(sample), bristles, supply }
+      patches = paint(edit bristles, edit @ink, [touch])
+      @stroke = Stroke { path: Path(sample), bristles }
       patches
     }
     :move(sample) => {
       edit stroke = @stroke else return []
       steps = stroke.path.advance(sample)
-      paint(edit stroke.bristles, edit stroke.supply, edit @ink, steps)
+      paint(edit stroke.bristles, edit @ink, steps)
     }
     :lift => {
       @stroke = none
@@ -132,15 +124,10 @@ pub fn Brush.apply(edit self, movement: Movement) -> List<Patch> uses nothing {
     :resize(size) => {
       @stroke = none
       @size = size
+      @ink.give_back_spare(size)
       []
     }
   }
-}
-
-// A brush that's made small keeps all of its ink, but a stroke draws on no more than a full load
-// from each bristle. Otherwise the stroke after a full dip would depend on what came before.
-fn Brush.fresh_supply(self) -> List<Load> {
-  @ink.loads.map(load => Load(min(load, @size.full_load)))
 }
 
 // `apply` in a form that a claim can call.
@@ -150,34 +137,20 @@ pub fn applied(brush: Brush, movement: Movement) -> (Brush, List<Patch>) {
   (after, patches)
 }
 
-// Whether each bristle has lost just what its supply has.
-spec fn has_spent_alike(earlier: Ink, ink: Ink, earlier_supply: [Load], supply: [Load]) -> Bool {
-  earlier_supply.size == supply.size == bristle_count and every index in 0..bristle_count {
-    earlier.loads[index] - ink.loads[index] == earlier_supply[index] - supply[index]
-  }
-}
-
-fn paint(
-  edit bristles: [Bristle],
-  edit supply: [Load],
-  edit ink: Ink,
-  steps: [Step],
-) -> List<Patch> {
-  proved require bristles.size == bristle_count and supply.size == bristle_count
-  proved require every index in 0..bristle_count { supply[index] <= ink.loads[index] }
+fn paint(edit bristles: [Bristle], edit ink: Ink, steps: [Step]) -> List<Patch> {
+  proved require bristles.size == bristle_count
 
   claim ink.laid == old ink.laid + result.sum(patch => patch.ink) and ink.dipped == old ink.dipped
   claim result.all(patch => patch.ink > 0) and result.size <= steps.size * bristle_count
 
   // Each bristle paints with its own ink, just as it would with no others beside it.
   spec starts = old bristles
-  spec loads = old supply
+  spec loads = (old ink).loads
   claim identical(result, marks(starts, loads, steps))
   claim every index in 0..bristle_count {
-    has_followed(bristles[index], supply[index], starts[index], loads[index], steps)
+    has_followed(bristles[index], ink.loads[index], starts[index], loads[index], steps)
   }
 
-  claim has_spent_alike(old ink, ink, loads, supply)
   claim every index in 0..bristle_count { bristles[index].size == starts[index].size }
 
   var patches = List<Patch>()
@@ -185,22 +158,19 @@ fn paint(
     spec earlier = marks(starts, loads, steps[..done])
 
     invariant identical(patches, earlier)
-    invariant has_spent_alike(old ink, ink, loads, supply)
     invariant every index in 0..bristle_count {
-      has_followed(bristles[index], supply[index], starts[index], loads[index], steps[..done])
+      has_followed(bristles[index], ink.loads[index], starts[index], loads[index], steps[..done])
     }
 
     for index in 0..bristle_count {
       invariant identical(patches, earlier + last_marks(starts, loads, steps[..done + 1], index))
-      invariant has_spent_alike(old ink, ink, loads, supply)
       invariant every other in 0..bristle_count {
         taken = steps[..if other < index { done + 1 } else { done }]
-        has_followed(bristles[other], supply[other], starts[other], loads[other], taken)
+        has_followed(bristles[other], ink.loads[other], starts[other], loads[other], taken)
       }
 
-      contact = bristles[index].drag(step, supply[index]) else continue
-      given = ink.lay(index, min(contact.wanted, supply[index]))
-      supply[index] -= given
+      contact = bristles[index].drag(step, ink.loads[index]) else continue
+      given = ink.lay(index, contact.wanted)
       if given > 0 { patches.push(Patch { shape: contact.shape, ink: given }) }
     }
   }

@@ -372,19 +372,22 @@ test "a small brush streaks when it's fast, even with a light touch" {
   expect streaks_at(painted(line(6, pressure), :small), x) >= 3
 }
 
-test "a small brush runs dry, having written with all the ink that it had at either size" {
-  (size, units) = each((BrushSize.small, 100_000), (BrushSize.large, 1_000_000))
-  var brush = dipped(size: size)
+test "a small brush runs dry, having written with all the ink that it holds" {
+  var brush = dipped(size: each(BrushSize.all))
   _ = brush.apply(:resize(:small))
   for _ in 0..30 { _ = brush.play(line()) }
-  expect brush.ink.left() == 0 and brush.ink.laid == units
+  expect brush.ink.left() == 0 and brush.ink.laid == 100_000
   expect brush.play(line()).is_empty()
 }
 
-test "a change of size and back leaves each bristle its ink" (loads: [Load; 40]) {
+test "a change of size and back leaves each bristle up to 2,500 units" (loads: [Load; 40]) {
   var brush = holding(loads)
-  expect brush.apply(:resize(:small)).is_empty() and brush.ink == holding(loads).ink
-  expect brush.apply(:resize(:large)).is_empty() and brush == holding(loads)
+  laid = brush.ink.laid
+  for size in [BrushSize.small, :large] {
+    expect brush.apply(:resize(size)).is_empty() and brush.size == size
+    expect brush.ink.loads == loads.map(load => Load(min(load, 2_500)))
+    expect brush.ink.laid == laid and brush.ink.dipped == laid + brush.ink.left()
+  }
 }
 
 test "asking for the size that it has is just a lift" (earlier: [Movement], size: BrushSize) {

@@ -35,14 +35,15 @@ pub fn Ink.left(self) -> Int {
   @loads.sum()
 }
 
-// A bristle that was dipped at a larger size may have more than a full load already.
-fn room(load: Load, size: BrushSize) -> Int { max(size.full_load - load, 0) }
-
 // Takes up as much of the offer as fits. Each bristle's share is in proportion to its room.
 pub fn Ink.dip(edit self, offered: Units, size: BrushSize) {
+  proved require every load in @loads { load <= capacity(size) }
+
   claim @loads.sum() == (old @loads).sum() + min(offered, total_lack(old @loads, size))
   claim @laid == old @laid
-  claim if offered >= bristle_count * size.full_load { is_filled(old @loads, @loads, size) }
+  claim if offered >= bristle_count * capacity(size) {
+    every load in @loads { load == capacity(size) }
+  }
 
   // No bristle loses ink, so none passes from one to another.
   claim every bristle in 0..bristle_count { @loads[bristle] >= (old @loads)[bristle] }
@@ -50,7 +51,7 @@ pub fn Ink.dip(edit self, offered: Units, size: BrushSize) {
 
   // Shares are rounded down, and what's over is passed along, so the emptiest have to come last.
   order = fullest_first(@loads)
-  rooms = order.map(bristle => room(@loads[bristle], size))
+  rooms = order.map(bristle => size.full_load - @loads[bristle])
   prove rooms.sum() == total_lack(@loads, size) <= bristle_count * size.full_load
 
   taken = min(offered, rooms.sum())
@@ -77,20 +78,27 @@ pub fn Ink.dip(edit self, offered: Units, size: BrushSize) {
   @dipped += taken
 }
 
-// What a bristle lacks of its part of the 100,000 or 1,000,000 units that README.md gives.
-spec fn lack(load: Load, size: BrushSize) -> Int {
-  full = if size is :small { 2_500 } else { 25_000 }
-  if load < full { full - load } else { 0 }
+// Whatever a bristle can't hold at this size goes back to the well, and no longer counts as dipped.
+pub fn Ink.give_back_spare(edit self, size: BrushSize) {
+  claim every bristle, load in @loads { load == min((old @loads)[bristle], capacity(size)) }
+  claim @laid == old @laid
+
+  for bristle in 0..bristle_count {
+    spare = max(@loads[bristle] - size.full_load, 0)
+    @loads[bristle] -= spare
+    @dipped -= spare
+  }
 }
+
+// A bristle's part of the 100,000 or 1,000,000 units that README.md gives.
+pub spec fn capacity(size: BrushSize) -> Int {
+  if size is :small { 2_500 } else { 25_000 }
+}
+
+spec fn lack(load: Load, size: BrushSize) -> Int { capacity(size) - load }
 
 pub spec fn total_lack(loads: [Load], size: BrushSize) -> Int {
   loads.sum(load => lack(load, size))
-}
-
-// Whether each bristle got just what it lacked.
-pub spec fn is_filled(before: [Load], after: [Load], size: BrushSize) -> Bool {
-  before.size == after.size
-    and every bristle, load in before { after[bristle] == load + lack(load, size) }
 }
 
 // Whether a dip gave each bristle at least its proportion, rounded down, no more than it lacked,

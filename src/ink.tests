@@ -52,13 +52,16 @@ test "many tiny dips wet the whole brush" {
 }
 
 test "any dip favors the emptier bristles, and drains none" (loads: [Load; 40], offered: u16) {
+  size = each(BrushSize.all)
   var ink = holding(loads)
-  ink.dip(offered, each(BrushSize.all))
-  gains = List.filled_by(40, index => ink.loads[index] - loads[index])
+  ink.give_back_spare(size)
+  before = copy ink.loads
+  ink.dip(offered, size)
+  gains = List.filled_by(40, index => ink.loads[index] - before[index])
   expect gains.all(gain => gain >= 0)
   for emptier in 0..40 {
     for fuller in 0..40 {
-      if loads[emptier] < loads[fuller] { expect gains[emptier] >= gains[fuller] }
+      if before[emptier] < before[fuller] { expect gains[emptier] >= gains[fuller] }
     }
   }
 }
@@ -73,8 +76,9 @@ test "a small brush takes 100,000 units" {
 
 test "a small dip tops up the bristles that have room, and leaves the others alone" {
   var ink = holding(List.filled_by(40, index => [6_000, 2_500, 0, 500][index % 4]))
+  ink.give_back_spare(:small)
   ink.dip(9_000, :small)  // a fifth of the room
-  expect ink.loads == List.filled_by(40, index => [6_000, 2_500, 500, 900][index % 4])
+  expect ink.loads == List.filled_by(40, index => [2_500, 2_500, 500, 900][index % 4])
   ink.dip(100_000, :small)
-  expect ink.loads == List.filled_by(40, index => [6_000, 2_500, 2_500, 2_500][index % 4])
+  expect ink.loads.all(load => load == 2_500)
 }

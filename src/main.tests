@@ -667,21 +667,21 @@ test "a dip fills a brush to what its size holds" with scenarios {
   })
 }
 
-test "changing size needs no fresh dip, and loses no ink" with scenarios {
+test "changing size needs no fresh dip, and loses no ink that fits" with scenarios {
   with_server(() => {
     expect send("a", "dip 80000\nbrush small\n") == "ink 80000 0 80000\n".repeat(2)
     expect send("a", "down 0 0 0.5 0\n").count("patch") == 40
 
-    expect send("b", "dip\nbrush small\ndip\n") == large_ink.repeat(3)
+    expect send("b", "dip\nbrush small\ndip\n") == large_ink + small_ink.repeat(2)
     expect send("b", "down 0 0 0.5 0\n").count("patch") == 40
   })
 }
 
 test "`brush` lifts the brush" with scenarios {
-  size = each("large", "small")
+  (size, ink) = each(("large", "ink 1000000 2600 997400\n"), ("small", "ink 102600 2600 100000\n"))
   with_server(() => {
     _ = send("a", "dip\ndown 0 0 0.5 0\n")
-    expect send("a", "brush {size}\nmove 100 0 0.5 200\n") == "ink 1000000 2600 997400\n".repeat(2)
+    expect send("a", "brush {size}\nmove 100 0 0.5 200\n") == ink.repeat(2)
   })
 }
 

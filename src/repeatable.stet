@@ -2,11 +2,6 @@
 // draws with both. The server never calls it.
 part of brush
 
-// The ink that a bristle would have to spend in a new stroke.
-spec fn Brush.spendable(self, index: ink.BristleIndex) -> Int {
-  if @size is :small { min(@ink.loads[index], 2_500) } else { @ink.loads[index] }
-}
-
 // Draws the same stroke with any two brushes, whatever each has done before.
 pub fn draw_with_both(
   take first: Brush,
@@ -17,14 +12,10 @@ pub fn draw_with_both(
   claim succeeds and result
 
   spec began_alike = range_list(0, bristle_count).map(index => {
-    first.size == second.size and first.spendable(index) == second.spendable(index)
+    first.size == second.size and first.ink.loads[index] == second.ink.loads[index]
   })
 
-  spec is_same_ink = every index in 0..bristle_count { began_alike[index] }
-  spec gaps =
-    range_list(0, bristle_count).map(index => first.ink.loads[index] - second.ink.loads[index])
-  prove if is_same_ink { first.fresh_supply() == second.fresh_supply() }
-
+  spec is_same_ink = first.size == second.size and first.ink.loads == second.ink.loads
   var first_patches = first.apply(:down(start)), second_patches = second.apply(:down(start))
   for sample in moves {
     invariant first.stroke is some(one)
@@ -32,8 +23,7 @@ pub fn draw_with_both(
       and identical(one.path, other.path)
       and every index in 0..bristle_count {
         if began_alike[index] {
-          first.ink.loads[index] - second.ink.loads[index] == gaps[index]
-            and one.supply[index] == other.supply[index]
+          first.ink.loads[index] == second.ink.loads[index]
             and identical(one.bristles[index], other.bristles[index])
         }
       }
@@ -44,14 +34,12 @@ pub fn draw_with_both(
     second_patches.append(second.apply(:move(sample)) catch _ { [] })
   }
 
-  // At one size, and with the same ink to spend in each bristle, they give the same patches.
+  // At one size, and with the same ink in each bristle, they give the same patches.
   spec is_repeated = not is_same_ink or identical(first_patches, second_patches)
 
   // What a bristle spends doesn't depend on what the others hold.
   spec is_own_ink = every index in 0..bristle_count {
-    if began_alike[index] {
-      first.ink.loads[index] - second.ink.loads[index] == gaps[index]
-    }
+    if began_alike[index] { first.ink.loads[index] == second.ink.loads[index] }
   }
 
   proof_only(is_repeated and is_own_ink)
