@@ -122,6 +122,7 @@ done
 - Each bristle paints with its own ink, just as it would alone, and ink never passes from one to another.
 - A lifted brush leaves no mark, and only `down` puts it back on the paper.
 - Two brushes of one size, with the same ink in each bristle, give the same patches for the same `down` and moves, whatever they did before. The same LEFT isn't enough.
+- After a full dip at a given size, the same movements give the same patches in every later stroke, whatever the brush did before.
 - One movement gives at most 10,240 patches.
 
 **Proved, of each step that reads or changes the sheets:**

@@ -35,24 +35,33 @@ pub fn Ink.left(self) -> Int {
   @loads.sum()
 }
 
-// Takes up as much of the offer as fits. Each bristle's share is in proportion to its room.
+// Takes up as much of the offer as fits.
 pub fn Ink.dip(edit self, offered: Units, size: BrushSize) {
   proved require every load in @loads { load <= capacity(size) }
+  claim @loads == after_dip(old @loads, offered, size) and @laid == old @laid
 
-  claim @loads.sum() == (old @loads).sum() + min(offered, total_lack(old @loads, size))
-  claim @laid == old @laid
+  @loads = after_dip(@loads, offered, size)
+  @dipped = @laid + @loads.sum()
+}
+
+// Each bristle's share of a dip is in proportion to its room.
+fn after_dip(loads: [Load], offered: Units, size: BrushSize) -> List<Load> {
+  proved require loads.size == bristle_count and every load in loads { load <= capacity(size) }
+
+  claim result.size == bristle_count
+  claim result.sum() == loads.sum() + min(offered, total_lack(loads, size))
   claim if offered >= bristle_count * capacity(size) {
-    every load in @loads { load == capacity(size) }
+    every load in result { load == capacity(size) }
   }
 
   // No bristle loses ink, so none passes from one to another.
-  claim every bristle in 0..bristle_count { @loads[bristle] >= (old @loads)[bristle] }
-  claim is_shared_fairly(old @loads, @loads, size)
+  claim every bristle in 0..bristle_count { result[bristle] >= loads[bristle] }
+  claim is_shared_fairly(loads, result, size)
 
   // Shares are rounded down, and what's over is passed along, so the emptiest have to come last.
-  order = fullest_first(@loads)
-  rooms = order.map(bristle => size.full_load - @loads[bristle])
-  prove rooms.sum() == total_lack(@loads, size) <= bristle_count * size.full_load
+  order = fullest_first(loads)
+  rooms = order.map(bristle => size.full_load - loads[bristle])
+  prove rooms.sum() == total_lack(loads, size) <= bristle_count * size.full_load
 
   taken = min(offered, rooms.sum())
   shares = share_out(taken, rooms)
@@ -62,20 +71,29 @@ pub fn Ink.dip(edit self, offered: Units, size: BrushSize) {
     every at, share in shares { share == rooms[at] }
   }
 
+  var after = copy loads
   for at, bristle in order {
-    invariant @loads.sum() == (old @loads).sum() + shares[..at].sum()
-    invariant every done in 0..at {
-      @loads[order[done]] == (old @loads)[order[done]] + shares[done]
-    }
+    invariant after.sum() == loads.sum() + shares[..at].sum()
+    invariant every done in 0..at { after[order[done]] == loads[order[done]] + shares[done] }
 
-    invariant every later in at..bristle_count {
-      @loads[order[later]] == (old @loads)[order[later]]
-    }
+    invariant every later in at..bristle_count { after[order[later]] == loads[order[later]] }
 
-    @loads[bristle] += shares[at]
+    after[bristle] += shares[at]
   }
 
-  @dipped += taken
+  prove after.sum() - loads.sum() == taken
+  prove every bristle, load in loads {
+    is_enough(after[bristle] - load, taken, lack(load, size), total_lack(loads, size))
+  }
+
+  prove every bristle in 0..bristle_count { after[bristle] <= capacity(size) }
+  prove every bristle, load in loads {
+    every other, other_load in loads {
+      if other_load > load { after[bristle] - load >= after[other] - other_load }
+    }
+  }
+
+  after
 }
 
 // Whatever a bristle can't hold at this size goes back to the well, and no longer counts as dipped.

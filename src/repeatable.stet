@@ -1,5 +1,5 @@
-// What a stroke depends on. That's a rule about two brushes, so it's claimed of a function that
-// draws with both. The server never calls it.
+// What a stroke depends on. Those are rules about two brushes, so they're claimed of functions that
+// draw with both. The server never calls them.
 part of brush
 
 // Draws the same stroke with any two brushes, whatever each has done before.
@@ -43,4 +43,29 @@ pub fn draw_with_both(
   }
 
   proof_only(is_repeated and is_own_ink)
+}
+
+// Whatever two brushes did before, a full dip at one size makes them draw alike from then on.
+pub fn dip_both_and_draw(
+  take first: Brush,
+  take second: Brush,
+  size: BrushSize,
+  movements: [Movement],
+) -> ProofOnly<Bool> {
+  claim succeeds and result
+
+  _ = first.apply(:resize(size))
+  _ = second.apply(:resize(size))
+  _ = first.apply(:dip(1_000_000))
+  _ = second.apply(:dip(1_000_000))
+  var first_patches = List<Patch>(), second_patches = List<Patch>()
+  for movement in movements {
+    invariant first.size == second.size and first.ink.loads == second.ink.loads
+    invariant identical(first.stroke, second.stroke) and identical(first_patches, second_patches)
+
+    first_patches.append(first.apply(movement) catch _ { [] })
+    second_patches.append(second.apply(movement) catch _ { [] })
+  }
+
+  proof_only(identical(first_patches, second_patches))
 }
