@@ -450,6 +450,21 @@ test "the 33rd sheet takes the place of the one that has gone longest unused" wi
   })
 }
 
+test "a screen that shows every sheet doesn't cost a visitor theirs" with scenarios {
+  with_server(() => {
+    for lines in List.filled(32, "new k\n") + ["resume 1 k\ndip\ndown 0 0 0.5 0\n"] {
+      _ = send("visitor", lines)
+      close("visitor")
+      wait(1s)
+    }
+
+    for number in 1..=32 { _ = send("screen", "show {number} 0\n") }
+    expect send("a", "new z\n") == "sheet 33 0\nink 0 0 0\n"
+    expect send("a", "show 2 0\n") == "error no_sheet\n"
+    expect send("a", "resume 1 k\n") == "sheet 1 40\nink 1000000 2600 997400\n"
+  })
+}
+
 fn hold_every_sheet() {
   for number in 1..=32 { _ = send("tablet-{number}", "new k\n") }
 }
