@@ -584,10 +584,8 @@ fn Model.resume(edit self, tablet: Tablet, number: Int, key: Word) -> Text {
   @hold(tablet, sheet)
 }
 
-fn Model.show(edit self, number: Int, from: Int) -> Text {
-  at = @sheets.find_where(sheet => sheet.number == number) else return "error no_sheet\n"
-  sheet = @sheets.remove(at)
-  @sheets.push(sheet)
+fn Model.show(self, number: Int, from: Int) -> Text {
+  sheet = @sheets.first_where(kept => kept.number == number) else return "error no_sheet\n"
   sheet.lines[min(from, sheet.lines.size)..].join("") + sheet.ending()
 }
 

@@ -200,15 +200,14 @@ pub fn Rack.draw(edit self, pass: Pass, movement: Movement) -> (List<Patch>, Ink
 }
 
 pub fn Rack.show(edit self, number: Int, from: Whole) -> (List<Patch>, Summary) {
-  claim if (old @slots).get(number) is some(earlier) {
+  // Watching changes nothing, so it can't decide which sheets are kept.
+  claim identical(self, old self)
+  claim if @slots.get(number) is some(shown) {
     succeeds
-      and is_window(result.0, earlier.sheet.paper.patches, from, 10_240)
+      and is_window(result.0, shown.sheet.paper.patches, from, 10_240)
       and @is_summary(number, result.1)
-      and identical(Slot { ..@slots[number], last_use: earlier.last_use }, earlier)
-      and @was_used_last(number)
-      and @is_same_except(old self, number)
   } else {
-    fails :no_sheet and identical(self, old self)
+    fails :no_sheet
   }
 
   edit slot = @slots.get(number) else fail Refusal.no_sheet
