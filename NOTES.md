@@ -18,6 +18,7 @@ None.
 12. A brush that has never been made small gives exactly the answers that it gave before there were two sizes.
 13. Only an accepted `brush` line changes a brush's size, so each stroke has one size from start to end.
 14. A small brush never holds more than 100,000 units.
+15. Watching never changes which sheets are kept.
 
 ## Other rules
 - Ink that doesn't fit in the brush stays in the well, and doesn't count as dipped.

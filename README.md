@@ -76,7 +76,7 @@ These refusals change nothing, and leave the connection open. Malformed words co
 
 ### Limits
 - Once a sheet has 200,000 patches or more, `down` and `move` get `sheet_full`. The movement that reaches the limit is answered and kept in full.
-- The server keeps 32 sheets. Beyond that, `new` drops the unheld sheet that has gone longest unused, or gets `no_room` if all 32 are held, counting the asker's. A use is an accepted `new`, `resume`, `show` or movement.
+- The server keeps 32 sheets. Beyond that, `new` drops the unheld sheet that has gone longest unused, or gets `no_room` if all 32 are held, counting the asker's. A use is an accepted `new`, `resume` or movement. `show` isn't one.
 - A tablet that vanishes without closing its connection holds its sheet for up to 30 minutes. `resume` works meanwhile, but the sheet can't be dropped to make room.
 - Sheets end when the server stops, and numbers then start again.
 - 32 full sheets take about 330 MB, so give the server at least 512 MB. If it runs short, it closes the connections that use sheets, and may need a restart.
@@ -127,7 +127,7 @@ done
 
 **Proved, of each step that reads or changes the sheets:**
 - A sheet's brush does just what a connection's own would. Each movement's patches are added once, in order, after the older ones, and their ink adds up to the sheet's LAID.
-- `show` gives exactly the patches asked for, with that sheet's count and account, and changes nothing but when it was last used.
+- `show` gives exactly the patches asked for, with that sheet's count and account, and changes nothing. So watching never changes which sheets are kept.
 - A kept sheet's patches and brush change only by a `resume` with its key, or a movement from its holder.
 - A sheet has one holder at a time. Only `new`, or a `resume` with its key, makes a holder, and an earlier holder can't draw on it again without resuming.
 - Resuming does to the brush exactly what `lift` does, and letting go of a sheet does nothing to it.

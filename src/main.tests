@@ -442,7 +442,7 @@ fn from_to(first: Int, last: Int) -> List<Int> {
 
 test "the 33rd sheet takes the place of the one that has gone longest unused" with scenarios {
   with_server(() => {
-    _ = send("a", "new k\n".repeat(32) + "show 1 0\n")
+    _ = send("a", "new k\n".repeat(32) + "resume 1 k\nresume 32 k\nshow 2 0\n")
     expect send("a", "resume 2 wrong\n") == "error wrong_key\n"
     expect send("a", "new k\n") == "sheet 33 0\nink 0 0 0\n"
     expect send("a", "sheets\n") == listing([1] + from_to(3, 33))

@@ -199,9 +199,8 @@ pub fn Rack.draw(edit self, pass: Pass, movement: Movement) -> (List<Patch>, Ink
   (patches, slot.sheet.brush.ink)
 }
 
-pub fn Rack.show(edit self, number: Int, from: Whole) -> (List<Patch>, Summary) {
-  // Watching changes nothing, so it can't decide which sheets are kept.
-  claim identical(self, old self)
+// This only reads the rack, so watching can't decide which sheets are kept.
+pub fn Rack.show(self, number: Int, from: Whole) -> (List<Patch>, Summary) {
   claim if @slots.get(number) is some(shown) {
     succeeds
       and is_window(result.0, shown.sheet.paper.patches, from, 10_240)
@@ -210,8 +209,7 @@ pub fn Rack.show(edit self, number: Int, from: Whole) -> (List<Patch>, Summary) 
     fails :no_sheet
   }
 
-  edit slot = @slots.get(number) else fail Refusal.no_sheet
-  slot.count_use(edit @uses)
+  slot = @slots.get(number) else fail Refusal.no_sheet
   (slot.sheet.paper.after(from, max_shown), summarize(number, slot.sheet.value))
 }
 

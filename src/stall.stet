@@ -34,5 +34,5 @@ pub fn draw(hold: Hold, movement: Movement) -> (List<Patch>, Ink) {
 }
 
 pub fn show(number: Int, from: Whole) -> (List<Patch>, Summary) {
-  shared_state.change(Sheets, (rack, _) => rack.show(number, from))
+  shared_state.read(Sheets, rack => rack.show(number, from))
 }
