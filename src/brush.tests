@@ -103,6 +103,21 @@ test "a slow stroke pools" {
   expect reach(slow) > reach(steady) + 1.0
 }
 
+test "slow writing that's reported every 8 ms keeps its width and its ink" {
+  (pixels_a_second, width, ink) =
+    each((5, 32.1, 98_742), (15, 30.2, 65_133), (30, 29.0, 48_196), (100, 27.4, 30_500))
+  moves = List.filled_by(5_000 / pixels_a_second, index => {
+    ms = 8 * (index + 1)
+    Movement.move(at(F64(pixels_a_second * ms) / 1000.0, 0.0, ms, 0.5))
+  })
+
+  patches = painted([Movement.down(at(0.0, 0.0, 0, 0.5))] + moves)
+  expect (2.0 * reach(patches) - width).abs() < 0.5
+
+  // Up to a fifth of that ink is from rounding each patch up to a whole unit.
+  expect 8 * ink <= 10 * ink_in(patches) <= 11 * ink
+}
+
 test "a resting brush makes a growing blot, however often the tablet reports" {
   touch = Movement.down(at(0.0, 0.0, 0))
   once = painted([touch, :move(at(0.0, 0.0, 2000))])

@@ -668,6 +668,34 @@ test "a large brush gives the very bytes that it gave when there was one size" w
   })
 }
 
+fn digest_of(lines: [Text]) -> Text {
+  var replies = sha256.Sha256()
+  for line in lines { replies.add(send("a", line)) }
+  codec.hex(replies.digest())
+}
+
+// Each move goes 10 pixels or more, at a pressure of 0.1 or more, and takes from 0 to 3,000 ms.
+fn firm_strokes() -> List<Text> {
+  var lines = List<Text>(), x = 0, y = 0, time = 0
+  for index in 0..120 {
+    (dx, dy) = [(10, 0), (-10, 0), (6, 8), (0, -10), (45, 20), (-8, 6), (-30, -25)][index % 7]
+    x += dx
+    y += dy
+    time += [0, 1, 8, 15, 16, 0, 40, 200, 3000][index % 9]
+    sample = "{x} {y} {F64(max(index * 4 % 11, 1)) / 10.0} {time}"
+    lines.push(if index % 20 == 0 { "dip 300000\ndown {sample}\n" } else { "move {sample}\n" })
+  }
+
+  lines
+}
+
+test "a large brush's firm strokes, in long moves, keep their very bytes" with scenarios {
+  with_server(() => {
+    expect digest_of(firm_strokes())
+      == "51b86867725bf60fea8d9912be0e83ec705c36599410aa21fd87bdc1d9ee5c68"
+  })
+}
+
 const small_ink = "ink 100000 0 100000\n"
 const large_ink = "ink 1000000 0 1000000\n"
 
