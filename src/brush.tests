@@ -1,3 +1,4 @@
+import random
 import ./ink { Load, bristle_capacity, brush_capacity }
 import ./path { Coordinate, Point, Pressure, Time, TimeWentBack }
 
@@ -453,4 +454,37 @@ test "a firm stroke is solid black, and 13 to 20 pixels wide if small or about 4
   // At either size, the edges are softer.
   expect across[50 - width / 3..=50 + width / 3].all(dark => dark > 0.98)
   expect if size is :small { brush.ink.left() > 60_000 } else { brush.ink.laid == 190_101 }
+}
+
+// A rest at the origin from time 0, with a report every `gap` ms.
+fn resting(pressure: Pressure, ms: Time, gap: Int = 8) -> List<Movement> {
+  List.filled_by(ms / gap, index => Movement.move(at(0.0, 0.0, gap * (index + 1), pressure)))
+}
+
+// The same moves, each up to half a pixel off in X and in Y.
+fn with_tremor(moves: [Movement], seed: Int) -> List<Movement> {
+  var rng = random.new(seed)
+  moves.map(movement => {
+    :move(sample) = movement else panic("it's a move")
+    (dx, dy) = (rng.float() - 0.5, rng.float() - 0.5)
+    Movement.move(Sample { ..sample, x: sample.x + dx, y: sample.y + dy })
+  })
+}
+
+test "a small brush that rests lightly for 40 seconds keeps its ink" {
+  still = resting(0.05, 40_000)
+  moves = each(still, with_tremor(still, 1))
+  patches = painted([Movement.down(at(0.0, 0.0, 0, 0.05))] + moves, :small)
+  expect patches.size <= 5_000 and ink_in(patches) <= 2_800
+}
+
+test "a rest that's reported every 8 ms still pools" {
+  var brush = dipped()
+  dot = brush.apply(:down(at(0.0, 0.0, 0)))
+  moves = resting(0.8, 2000)
+  early = brush.play(moves[..25])
+  late = brush.play(moves[25..])
+  expect reach(dot) < reach(early) < reach(late)
+  expect 47.0 <= 2.0 * reach(late) <= 55.0
+  expect 65_000 <= brush.ink.laid <= 284_000
 }
