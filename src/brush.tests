@@ -488,3 +488,42 @@ test "a rest that's reported every 8 ms still pools" {
   expect 47.0 <= 2.0 * reach(late) <= 55.0
   expect 65_000 <= brush.ink.laid <= 284_000
 }
+
+type RestMs = Int where 0 <= it <= 60_000
+type Gap = Int where 1 <= it <= 300
+type Tremor = F64 where -0.5 <= it <= 0.5
+data Report { gap: Gap, x: Tremor, y: Tremor }
+
+// A stroke that gets to the origin at time 10,000: at once, or by 10 moves of a pixel each.
+fn arriving(pressure: Pressure, ms_per_pixel: Gap?) -> List<Movement> {
+  gap = ms_per_pixel else return [:down(at(0.0, 0.0, 10_000, pressure))]
+  List.filled_by(11, index => {
+    sample = at(F64(index - 10), 0.0, 10_000 + gap * (index - 10), pressure)
+    if index == 0 { Movement.down(sample) } else { Movement.move(sample) }
+  })
+}
+
+test "any rest takes little more than it does as one move, however it's reported" (
+  size: BrushSize,
+  pressure: Pressure,
+  ms_per_pixel: Gap?,
+  some_ms: RestMs,
+  reports: [Report; 5],
+) {
+  end = 10_000 + each(some_ms, 60_000)
+  var brush = dipped(size: size), moves = List<Movement>(), time = 10_000
+  _ = brush.play(arriving(pressure, ms_per_pixel))
+  once = applied(brush, :move(at(0.0, 0.0, end, pressure))).1
+  while time < end {
+    report = reports[moves.size % reports.size]
+    time = min(time + report.gap, end)
+    moves.push(:move(at(report.x, report.y, time, pressure)))
+  }
+
+  often = brush.play(moves)
+  expect often.size <= 5_000
+  expect ink_in(often) <= 2 * ink_in(once) + 2_000
+
+  // It still pools.
+  if end >= 12_000 { expect reach(often) >= 0.95 * reach(once) - 0.5 }
+}
