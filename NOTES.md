@@ -1,7 +1,7 @@
 # Notes
 
 ## Open questions
-None.
+- What does a rest take "as one `move`", if it's so short that this move gets no patches? That's under 16 ms, or a few tenths of a second after writing at under 20 pixels a second. A tremor can then bring on the patches that were put off, which can hold over 2,000 units. Here such a rest is compared with the shortest one that does get patches.
 
 ## Rules that must always hold
 1. The ink in the patches that a brush drew, plus the ink left in it, equals the ink dipped, in whole units.
@@ -15,10 +15,11 @@ None.
 9. Nobody can change a kept sheet's patches or brush without having given its key, and only one connection holds it at a time.
 10. Losing the connection and resuming is the same as a `lift`: every later stroke comes out just as it would have.
 11. A screen that reads slowly, or never, doesn't hold up anyone's drawing.
-12. A brush that has never been made small gives exactly the answers that it gave before there were two sizes.
+12. A brush that has never been made small gives exactly the answers that it gave before there were two sizes, except where the rules for rests, no pressure and taps change them. They never change a stroke whose samples all have a pressure of 0.1 or more, and whose moves all go 10 pixels or more.
 13. Only an accepted `brush` line changes a brush's size, so each stroke has one size from start to end.
 14. A small brush never holds more than 100,000 units.
 15. Watching never changes which sheets are kept.
+16. However often it's reported, a rest of up to a minute takes at most 5,000 patches, and at most twice the ink that it takes as one `move`, plus 2,000 units. That goes for both sizes, and with a tremor of half a pixel.
 
 ## Other rules
 - Ink that doesn't fit in the brush stays in the well, and doesn't count as dipped.
@@ -26,6 +27,7 @@ None.
 - A tap leaves a dot, if its `down` has some pressure. A `down` during a stroke starts a new one, with no line between them.
 - `lift` has no time and draws nothing, so a pause before it pools only if a `move` reports the pause. Smoothing leaves the handle up to 5 pixels short of the last sample, and the bristles trail behind that.
 - Moves within 2 pixels and 16 ms of the last marks get no patches of their own, and count toward the next.
+- A brush that has stayed within 2 pixels of one place for 96 ms is resting. It then ignores tremors, and its next marks wait for a third as long as it had rested. Moving on, or pressing 0.02 harder, brings them at once, but `lift` doesn't.
 - Two samples may have the same time, and a new stroke may start at any time.
 - A brush whose smoothed pressure is under 0.001 doesn't touch the paper.
 - A stroke's pattern of streaks depends on where it starts.

@@ -39,6 +39,9 @@ The reply is up to 10,240 `patch` lines and then an `ink` line, or else one `err
 | `error bad_position`, `bad_pressure`, `bad_time`, `bad_units`, `bad_size` or `time_went_back` | The line changed nothing, and the stroke can go on. |
 | `error bad_line` or `server_full` | The connection closes. A bad line isn't a command, or is over 256 bytes. |
 
+### Rests
+A brush that rests makes a blot, which grows in ever rarer steps. However often it's reported, a rest of up to a minute takes at most 5,000 patches, and at most twice the ink that it takes as one `move`, plus 2,000 units.
+
 ### The two sizes
 | Size | A wet stroke at full pressure | Its bristles trail by up to | A dip fills it to |
 |-|-|-|-|
@@ -153,7 +156,8 @@ The compiler also checks that patches are worked out from the movement and the b
 
 **Only tested:**
 - That a wet brush marks at all, how strokes look at each size, and each patch's shade.
-- That a brush which has never been small gives the same bytes as before there were two sizes.
+- That a large brush's firm strokes, in moves of 10 pixels or more, get the same bytes as they always have.
+- The limits on a rest's patches and ink.
 - That a small brush goes on to use all of its ink.
 - That the brush follows the stylus's path, pressure and speed, after pauses, tremors and jumps too.
 - Which error a bad number, size or key gets, and the reply to `sheets`.

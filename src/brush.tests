@@ -489,6 +489,30 @@ test "a rest that's reported every 8 ms still pools" {
   expect 65_000 <= brush.ink.laid <= 284_000
 }
 
+test "a long rest spreads at once when it's pressed harder" {
+  var brush = dipped()
+  light = brush.play([Movement.down(at(0.0, 0.0, 0, 0.2))] + resting(0.2, 30_000))
+  pressed = brush.play(List.filled_by(10, index => Movement.move(at(0.0, 0.0, 30_008 + 8 * index))))
+  expect reach(light) < 12.0 and reach(pressed) > 20.0
+}
+
+test "a rest whose pressure wavers takes few patches too" (seed: Int) {
+  var rng = random.new(seed)
+  moves = List.filled_by(7_500, index => {
+    Movement.move(at(0.0, 0.0, 8 * (index + 1), 0.47 + 0.06 * rng.float()))
+  })
+
+  expect painted([Movement.down(at(0.0, 0.0, 0, 0.5))] + moves).size <= 5_000
+}
+
+test "a flick streaks from its start, wherever in a rest it comes" {
+  ms = each(2000, 2200, 2400, 2600)
+  var brush = dipped()
+  _ = brush.play([Movement.down(at(0.0, 0.0, 0))] + resting(0.8, ms))
+  flick = brush.apply(:move(at(400.0, 0.0, ms + 120)))
+  expect streaks_at(flick, each(100.0, 200.0, 300.0)) >= 3
+}
+
 type RestMs = Int where 0 <= it <= 60_000
 type Gap = Int where 1 <= it <= 300
 type Tremor = F64 where -0.5 <= it <= 0.5
@@ -503,6 +527,17 @@ fn arriving(pressure: Pressure, ms_per_pixel: Gap?) -> List<Movement> {
   })
 }
 
+// A move that's too short for patches of its own only puts off its ink, and that of the moves
+// before it. So this goes on to the first time at which there are some.
+fn pool_in_one_move(brush: Brush, pressure: Pressure, end: Time) -> List<Patch> {
+  for time in end..end + 400 by 8 {
+    patches = applied(brush, :move(at(0.0, 0.0, time, pressure))).1
+    if not patches.is_empty() { return patches }
+  }
+
+  []
+}
+
 test "any rest takes little more than it does as one move, however it's reported" (
   size: BrushSize,
   pressure: Pressure,
@@ -513,7 +548,7 @@ test "any rest takes little more than it does as one move, however it's reported
   end = 10_000 + each(some_ms, 60_000)
   var brush = dipped(size: size), moves = List<Movement>(), time = 10_000
   _ = brush.play(arriving(pressure, ms_per_pixel))
-  once = applied(brush, :move(at(0.0, 0.0, end, pressure))).1
+  once = pool_in_one_move(brush, pressure, end)
   while time < end {
     report = reports[moves.size % reports.size]
     time = min(time + report.gap, end)

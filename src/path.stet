@@ -15,6 +15,11 @@ const max_lag = 3.0
 const min_step_length = 2.0
 const min_step_ms = 16
 
+// A handle that has stayed near one place for `rest_ms` is resting. A pool grows ever more slowly,
+// so each step then waits a third as long as the rest has lasted, and a minute takes about 30.
+const rest_ms = 96
+const rest_per_wait = 3
+
 pub type Point = Vec2<F64>
 pub type Coordinate = F64 where -1_000_000.0 <= it <= 1_000_000.0
 pub type Pressure = F64 where 0.0 <= it <= 1.0
@@ -32,6 +37,7 @@ pub type Path {
   reported: Pressure,            // the latest sample's own pressure
   smoothed: Pose,                // the latest sample, without its jitter
   reached: Pose,                 // where the latest step ended
+  arrived: Pose,                 // where and when the handle came to the place that it's near
   chord: Point = Vec2.zero(),    // the line from the latest curve's start to its end
   heading: Point = Vec2.zero(),  // the direction at that curve's end
   speed: F64 = 0.0,              // a fading average
@@ -50,7 +56,7 @@ pub fn Path.new(first: Sample) -> Path {
   claim result.latest_time() == first.time
 
   pose = Pose { position: first.position(), pressure: first.pressure, time: first.time }
-  Path { reported: first.pressure, smoothed: pose, reached: pose }
+  Path { reported: first.pressure, smoothed: pose, reached: pose, arrived: pose }
 }
 
 pub spec fn Path.latest_time(self) -> Time { @smoothed.time }
@@ -63,21 +69,49 @@ pub fn Path.advance(edit self, sample: Sample) -> List<Step> {
 
   if sample.time < @smoothed.time { fail TimeWentBack {} }
   reported = replace(edit @reported, sample.pressure)
-  @smoothed = @smoothed.toward(sample)
-  distance = (@smoothed.position - @reached.position).length()
-  if distance < min_step_length and @smoothed.time - @reached.time < min_step_ms { return [] }
+  earlier = replace(edit @smoothed, @smoothed.toward(sample))
+  if not @smoothed.is_near(@arrived) { @arrived = @smoothed }
 
-  from = replace(edit @reached, @smoothed)
-  ms = F64(@reached.time - from.time)
+  waited_ms = @smoothed.time - @reached.time
+  if @is_resting() {
+    if waited_ms < @rested_ms() / rest_per_wait { return [] }
+
+    // The handle holds still, so that a tremor neither wipes off ink nor stirs the pool.
+    return @steps_to(Pose { ..@smoothed, position: @reached.position }, reported, max_steps)
+  }
+
+  if @smoothed.is_near(@reached) and waited_ms < min_step_ms { return [] }
+
+  // The end of a rest pools where it was, and doesn't slow the move that follows it.
+  has_rested = earlier.time - @reached.time >= min_step_ms
+  pool = if has_rested { @steps_to(earlier, reported, 1) } else { [] }
+  pool + @steps_to(@smoothed, reported, max_steps - pool.size)
+}
+
+fn Path.rested_ms(self) -> Int { @reached.time - @arrived.time }
+
+// Pressing harder interrupts a rest, since the blot has to spread at once.
+fn Path.is_resting(self) -> Bool {
+  @rested_ms() >= rest_ms
+    and @smoothed.is_near(@reached)
+    and @smoothed.pressure - @reached.pressure < step_pressure
+}
+
+// Takes the handle to the pose, in at most `most` steps. `reported` is the stylus's own pressure as
+// they begin.
+fn Path.steps_to(edit self, to: Pose, reported: Pressure, most: Int) -> List<Step> {
+  from = replace(edit @reached, to)
+  distance = (to.position - from.position).length()
+  ms = F64(to.time - from.time)
   @speed = speed_after(@speed, distance, ms)
-  curve = @steer(from.position, @reached.position)
-  count = step_count(distance, @reached.pressure - from.pressure, ms)
+  curve = @steer(from.position, to.position)
+  count = min(step_count(distance, to.pressure - from.pressure, ms), most)
   List.filled_by(count, index => {
     part = F64(index + 1) / F64(count)
 
     // The pressure that smoothing held back catches up early, however long the move is.
     caught_up = mix(reported, from.pressure, lag(part * distance, part * ms))
-    pressure = mix(caught_up, @reached.pressure, part)
+    pressure = mix(caught_up, to.pressure, part)
     Step { position: curve.at(part), pressure, speed: @speed, ms: ms / F64(count) }
   })
 }
@@ -91,6 +125,10 @@ fn step_count(distance: F64, pressure_change: F64, ms: F64) -> Int {
 // The share of a change that smoothing holds back. It damps a small, quick movement, but never
 // falls more than `max_lag` behind a large one.
 fn lag(distance: F64, ms: F64) -> F64 { fading(ms) * max_lag / (max_lag + distance) }
+
+fn Pose.is_near(self, other: Pose) -> Bool {
+  (@position - other.position).length() < min_step_length
+}
 
 fn Pose.toward(self, sample: Sample) -> Pose {
   distance = (sample.position() - @position).length()
