@@ -207,6 +207,18 @@ test "a stroke that eases off to no pressure stops marking, and leaves its pool 
   expect reach(pressed_again) < reach(painted(line()))
 }
 
+test "a long move at no pressure draws no hairline, even just after a release" {
+  var brush = dipped()
+  released = brush.play([:down(at(0.0, 0.0, 0)), :move(at(0.0, 0.0, 8, 0.0))])
+  expect brush.apply(:move(at(300.0, 0.0, 100, 0.0))).size == 0
+
+  pressed_again = brush.apply(:move(at(310.0, 0.0, 150)))
+  expect not pressed_again.is_empty()
+  for patch in released + pressed_again {
+    expect [patch.shape.from, patch.shape.to].all(end => end.x < 30.0 or end.x > 250.0)
+  }
+}
+
 test "a hovering stylus leaves nothing, and the next stroke isn't joined to the last" {
   var brush = dipped()
   _ = brush.play(line())
