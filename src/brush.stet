@@ -41,6 +41,11 @@ pub spec fn Brush.is_past(self, time: Int) -> Bool {
   @stroke is some(stroke) and time < stroke.path.latest_time()
 }
 
+// Whether the latest sample in the stroke that's being drawn had any pressure.
+spec fn Brush.is_pressed(self) -> Bool {
+  @stroke is some(stroke) and stroke.path.latest_pressure() != 0.0
+}
+
 // This may use no clock, random numbers or shared state, so the same movements give the same
 // patches.
 pub fn Brush.apply(edit self, movement: Movement) -> List<Patch> uses nothing {
@@ -90,10 +95,17 @@ pub fn Brush.apply(edit self, movement: Movement) -> List<Patch> uses nothing {
   // A lifted brush never leaves a mark.
   claim if @is_lifted() { succeeds and result.is_empty() }
 
+  // Nor does a move with no pressure at either end.
+  claim if succeeds and movement is :move(sample) and sample.pressure == 0.0 {
+    (old self).is_pressed() or result.is_empty()
+  }
+
   // A movement is refused only if it goes back from the stroke's latest sample.
   claim fails == (movement is :move(sample) and (old self).is_past(sample.time))
   claim if succeeds and @stroke is some(stroke) {
-    movement is :down(sample) | :move(sample) and stroke.path.latest_time() == sample.time
+    movement is :down(sample) | :move(sample)
+      and stroke.path.latest_time() == sample.time
+      and identical(stroke.path.latest_pressure(), sample.pressure)
   }
 
   // A movement that's refused changes nothing.

@@ -219,6 +219,39 @@ test "a long move at no pressure draws no hairline, even just after a release" {
   }
 }
 
+// A move from wherever the stylus was.
+data Nudge { dx: i8, dy: i8, pressure: Pressure, ms: u8 }
+
+fn Sample.nudged(self, nudge: Nudge) -> Sample {
+  at(@x + F64(nudge.dx) / 4.0, @y + F64(nudge.dy) / 4.0, @time + nudge.ms, nudge.pressure)
+}
+
+test "moves at no pressure get no patches, then or later, whatever came before" (
+  size: BrushSize,
+  earlier: [Nudge; 3],
+  released: [Nudge; 4],
+) {
+  var brush = dipped(size: size), sample = at(0.0, 0.0, 0)
+  _ = brush.apply(:down(sample))
+  for nudge in earlier {
+    sample = sample.nudged(nudge)
+    _ = brush.apply(:move(sample))
+  }
+
+  for index, nudge in released {
+    sample = sample.nudged(Nudge { ..nudge, pressure: 0.0 })
+    patches = brush.apply(:move(sample))
+    if index > 0 { expect patches.size == 0 }
+  }
+
+  // A light press marks just where it is.
+  place = Point { x: sample.x, y: sample.y }
+  dot = brush.apply(:move(at(sample.x, sample.y, sample.time + 50, 0.02)))
+  expect not dot.is_empty()
+  expect dot.all(patch => (patch.shape.from - place).length() < 1.0)
+  expect dot.all(patch => (patch.shape.to - place).length() < 1.0)
+}
+
 test "a hovering stylus leaves nothing, and the next stroke isn't joined to the last" {
   var brush = dipped()
   _ = brush.play(line())

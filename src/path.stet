@@ -60,6 +60,7 @@ pub fn Path.new(first: Sample) -> Path {
 }
 
 pub spec fn Path.latest_time(self) -> Time { @smoothed.time }
+pub spec fn Path.latest_pressure(self) -> Pressure { @reported }
 
 // Returns the steps that take the handle on toward the sample.
 pub fn Path.advance(edit self, sample: Sample) -> List<Step> {
