@@ -20,6 +20,7 @@
 14. A small brush never holds more than 100,000 units.
 15. Watching never changes which sheets are kept.
 16. However often it's reported, a rest of up to a minute takes at most 5,000 patches, and at most twice the ink that it takes as one `move`, plus 2,000 units. That goes for both sizes, and with a tremor of half a pixel.
+17. A move gets no patches, then or later, if it and the sample before it both have a pressure of 0.
 
 ## Other rules
 - Ink that doesn't fit in the brush stays in the well, and doesn't count as dipped.

@@ -39,8 +39,10 @@ The reply is up to 10,240 `patch` lines and then an `ink` line, or else one `err
 | `error bad_position`, `bad_pressure`, `bad_time`, `bad_units`, `bad_size` or `time_went_back` | The line changed nothing, and the stroke can go on. |
 | `error bad_line` or `server_full` | The connection closes. A bad line isn't a command, or is over 256 bytes. |
 
-### Rests
+### Rests and no pressure
 A brush that rests makes a blot, which grows in ever rarer steps. However often it's reported, a rest of up to a minute takes at most 5,000 patches, and at most twice the ink that it takes as one `move`, plus 2,000 units.
+
+A move gets no patches if it and the sample before it both have a pressure of 0. The stroke stays open, and marks again where pressure returns.
 
 ### The two sizes
 | Size | A wet stroke at full pressure | Its bristles trail by up to | A dip fills it to |
@@ -124,6 +126,7 @@ done
 - Every brush starts large, and only `brush` changes its size. That lifts it, so a stroke has one size from start to end. Each bristle keeps as much of its ink as fits, and nothing else lowers DIPPED.
 - Each bristle paints with its own ink, just as it would alone, and ink never passes from one to another.
 - A lifted brush leaves no mark, and only `down` puts it back on the paper.
+- The reply to a move has no patches if that move and the sample before it both have a pressure of 0.
 - Two brushes of one size, with the same ink in each bristle, give the same patches for the same `down` and moves, whatever they did before. The same LEFT isn't enough.
 - After a full dip at a given size, the same movements give the same patches in every later stroke, whatever the brush did before.
 - One movement gives at most 10,240 patches.
@@ -158,6 +161,7 @@ The compiler also checks that patches are worked out from the movement and the b
 - That a wet brush marks at all, how strokes look at each size, and each patch's shade.
 - That a large brush's firm strokes, in moves of 10 pixels or more, get the same bytes as they always have.
 - The limits on a rest's patches and ink.
+- That later patches don't reach back along a move that had no pressure.
 - That a small brush goes on to use all of its ink.
 - That the brush follows the stylus's path, pressure and speed, after pauses, tremors and jumps too.
 - Which error a bad number, size or key gets, and the reply to `sheets`.

@@ -154,6 +154,8 @@ fn paint(edit bristles: [Bristle], edit ink: Ink, steps: [Step]) -> List<Patch> 
 
   claim ink.laid == old ink.laid + result.sum(patch => patch.ink) and ink.dipped == old ink.dipped
   claim result.all(patch => patch.ink > 0) and result.size <= steps.size * bristle_count
+  spec is_hovering = steps.all(step => step.pressure == 0.0)
+  claim if is_hovering { result.is_empty() }
 
   // Each bristle paints with its own ink, just as it would with no others beside it.
   spec starts = old bristles
@@ -170,12 +172,14 @@ fn paint(edit bristles: [Bristle], edit ink: Ink, steps: [Step]) -> List<Patch> 
     spec earlier = marks(starts, loads, steps[..done])
 
     invariant identical(patches, earlier)
+    invariant if is_hovering { patches.is_empty() }
     invariant every index in 0..bristle_count {
       has_followed(bristles[index], ink.loads[index], starts[index], loads[index], steps[..done])
     }
 
     for index in 0..bristle_count {
       invariant identical(patches, earlier + last_marks(starts, loads, steps[..done + 1], index))
+      invariant if is_hovering { patches.is_empty() }
       invariant every other in 0..bristle_count {
         taken = steps[..if other < index { done + 1 } else { done }]
         has_followed(bristles[other], ink.loads[other], starts[other], loads[other], taken)

@@ -47,6 +47,10 @@ pub data TimeWentBack {}
 
 fn Sample.position(self) -> Point { Vec2 { x: @x, y: @y } }
 
+fn Sample.pose(self) -> Pose {
+  Pose { position: @position(), pressure: @pressure, time: @time }
+}
+
 // Returns the step in which the brush meets the paper.
 pub fn Sample.first_touch(self) -> Step {
   Step { position: @position(), pressure: @pressure, speed: 0.0, ms: touch_ms }
@@ -55,7 +59,7 @@ pub fn Sample.first_touch(self) -> Step {
 pub fn Path.new(first: Sample) -> Path {
   claim result.latest_time() == first.time
 
-  pose = Pose { position: first.position(), pressure: first.pressure, time: first.time }
+  pose = first.pose()
   Path { reported: first.pressure, smoothed: pose, reached: pose, arrived: pose }
 }
 
@@ -70,6 +74,8 @@ pub fn Path.advance(edit self, sample: Sample) -> List<Step> {
 
   if sample.time < @smoothed.time { fail TimeWentBack {} }
   reported = replace(edit @reported, sample.pressure)
+  if reported == 0.0 and sample.pressure == 0.0 { return [@hover(sample)] }
+
   earlier = replace(edit @smoothed, @smoothed.toward(sample))
   if not @smoothed.is_near(@arrived) { @arrived = @smoothed }
 
@@ -87,6 +93,14 @@ pub fn Path.advance(edit self, sample: Sample) -> List<Step> {
   has_rested = earlier.time - @reached.time >= min_step_ms
   pool = if has_rested { @steps_to(earlier, reported, 1) } else { [] }
   pool + @steps_to(@smoothed, reported, max_steps - pool.size)
+}
+
+// With no pressure there's nothing to smooth. The handle goes all the way in one step, and leaves
+// no pressure, distance or time for a later one to make up.
+fn Path.hover(edit self, sample: Sample) -> Step {
+  @reached = replace(edit @smoothed, sample.pose())
+  @arrived = @smoothed
+  Step { ..@steps_to(@smoothed, 0.0, 1)[0], pressure: 0.0 }
 }
 
 fn Path.rested_ms(self) -> Int { @reached.time - @arrived.time }
