@@ -190,6 +190,18 @@ test "a tap leaves a dot" {
   expect patches.all(patch => patch.shape.to.length() < 20.0)
 }
 
+test "a quick tap leaves a dot, though its `down` has no pressure" {
+  var brush = dipped()
+  expect brush.apply(:down(at(0.0, 0.0, 0, 0.0))).is_empty()
+  first = brush.apply(:move(at(1.0, 0.0, 8)))
+  expect not first.is_empty()
+
+  dot = first + brush.apply(:move(at(1.5, 0.0, 15, 0.9)))
+  across = List.filled_by(100, y => darkness(dot, Point { x: 0.5, y: F64(y - 50) }))
+  expect across.count(dark => dark > 0.5) >= 15 and 2.0 * reach(dot) <= 50.0
+  expect brush.apply(:lift).is_empty()
+}
+
 test "there's no mark without ink, or without pressure" {
   var dry = Brush()
   expect dry.play(line()).is_empty()
