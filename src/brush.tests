@@ -619,3 +619,43 @@ test "any rest takes little more than it does as one move, however it's reported
   // It still pools.
   if end >= 12_000 { expect reach(often) >= 0.95 * reach(once) - 0.5 }
 }
+
+type TapMs = Int where 0 <= it <= 20
+type Drift = F64 where -4.0 <= it <= 4.0
+type Faint = F64 where 0.0 <= it < 0.1
+type Firm = F64 where 0.1 <= it <= 1.0
+data Twitch { dx: Drift, dy: Drift, ms: TapMs }
+
+fn Sample.twitched(self, twitch: Twitch, pressure: Pressure) -> Sample {
+  at(@x + twitch.dx, @y + twitch.dy, @time + twitch.ms, pressure)
+}
+
+test "any tap has marked by its first firm sample, with or without a `down` of its own" (
+  size: BrushSize,
+  lead_in: [(Twitch, Faint); 2],
+  press: Twitch,
+  pressure: Firm,
+  away: Nudge,
+) {
+  count = each(0..=2)
+  faintness = each(0.0, 0.01, 1.0)
+  var brush = dipped(size: size), sample = at(0.0, 0.0, 0, 0.0)
+  _ = brush.apply(:down(sample))
+  for _ in 0..2 {
+    var tap = List<Patch>()
+    for (twitch, faint) in lead_in[..count] {
+      sample = sample.twitched(twitch, faint * faintness)
+      tap.append(brush.apply(:move(sample)))
+    }
+
+    sample = sample.twitched(press, pressure)
+    tap.append(brush.apply(:move(sample)))
+    expect not tap.is_empty()
+
+    // The stylus lets go and moves on, but the stroke stays open.
+    sample = Sample { ..sample, pressure: 0.0 }
+    _ = brush.apply(:move(sample))
+    sample = sample.nudged(Nudge { ..away, pressure: 0.0 })
+    _ = brush.apply(:move(sample))
+  }
+}
