@@ -21,13 +21,15 @@
 15. Watching never changes which sheets are kept.
 16. However often it's reported, a rest of up to a minute takes at most 5,000 patches, and at most twice the ink that it takes as one `move`, plus 2,000 units. That goes for both sizes, and with a tremor of half a pixel.
 17. A move gets no patches, then or later, if it and the sample before it both have a pressure of 0.
+18. However short a tap is, a full brush has marked by the reply to its first sample with a pressure of 0.1 or more.
 
 ## Other rules
 - Ink that doesn't fit in the brush stays in the well, and doesn't count as dipped.
 - A dip is shared in proportion to each bristle's room. Units that don't divide go toward the emptier bristles, so a bristle never gets less than a fuller one does.
-- A tap leaves a dot, if its `down` has some pressure. A `down` during a stroke starts a new one, with no line between them.
+- A tap leaves a dot, if its `down` has some pressure. Otherwise a quick one's dot is drawn at half the pressure of its first sample of 0.1 or more. Pressing again after a sample with no pressure is a new tap, even with no `down`.
+- A `down` during a stroke starts a new one, with no line between them.
 - `lift` has no time and draws nothing, so a pause before it pools only if a `move` reports the pause. Smoothing leaves the handle up to 5 pixels short of the last sample, and the bristles trail behind that.
-- Moves within 2 pixels and 16 ms of the last marks get no patches of their own, and count toward the next.
+- Moves within 2 pixels and 16 ms of the last marks get no patches of their own, and count toward the next, unless they're a tap's first sample of 0.1 or more.
 - A brush that has stayed within 2 pixels of one place for 96 ms is resting. It then ignores tremors, and its next marks wait for a third as long as it had rested. Moving on, or pressing 0.02 harder, brings them at once, but `lift` doesn't.
 - Two samples may have the same time, and a new stroke may start at any time.
 - A brush whose smoothed pressure is under 0.001 doesn't touch the paper.

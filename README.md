@@ -39,10 +39,12 @@ The reply is up to 10,240 `patch` lines and then an `ink` line, or else one `err
 | `error bad_position`, `bad_pressure`, `bad_time`, `bad_units`, `bad_size` or `time_went_back` | The line changed nothing, and the stroke can go on. |
 | `error bad_line` or `server_full` | The connection closes. A bad line isn't a command, or is over 256 bytes. |
 
-### Rests and no pressure
+### Rests, no pressure and taps
 A brush that rests makes a blot, which grows in ever rarer steps. However often it's reported, a rest of up to a minute takes at most 5,000 patches, and at most twice the ink that it takes as one `move`, plus 2,000 units.
 
 A move gets no patches if it and the sample before it both have a pressure of 0. The stroke stays open, and marks again where pressure returns.
+
+However short a tap is, a full brush has marked by the reply to its first sample with a pressure of 0.1 or more. `lift` draws nothing.
 
 ### The two sizes
 | Size | A wet stroke at full pressure | Its bristles trail by up to | A dip fills it to |
@@ -158,7 +160,7 @@ The compiler also checks that patches are worked out from the movement and the b
 - They leave it to Stet's library to read and write decimal numbers.
 
 **Only tested:**
-- That a wet brush marks at all, how strokes look at each size, and each patch's shade.
+- That a wet brush marks at all, even in a quick tap, how strokes look at each size, and each patch's shade.
 - That a large brush's firm strokes, in moves of 10 pixels or more, get the same bytes as they always have.
 - The limits on a rest's patches and ink.
 - That later patches don't reach back along a move that had no pressure.

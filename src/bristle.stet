@@ -4,14 +4,12 @@ import math { pi }
 import random
 import ./ink { BristleIndex, Load, Units, bristle_count }
 import ./patch { Shape, units_per_coat }
-import ./path { Point, Step, mix }
+import ./path { Point, Step, min_pressure, mix }
 import ./size { BrushSize }
 
 // A large bundle's radius at the lightest touch and at full pressure.
 const tip_radius = 0.6
 const belly_radius = 20.0
-
-const min_pressure = 0.001  // Smoothed pressure only approaches 0, so less than this is no touch.
 
 const max_trail = 30.0  // how far the longest bristle bends behind the handle, at full pressure
 

@@ -4,6 +4,10 @@ import vectors { Vec2 }
 
 pub const max_steps = 256  // A longer jump takes longer steps, which bounds the size of a reply.
 
+// Smoothed pressure only approaches 0, so less than this is no touch.
+pub const min_pressure = 0.001
+const firm_pressure = 0.1  // A touch has marked by the time that it's this firm.
+
 const step_length = 4.0
 const step_pressure = 0.02
 const touch_ms = 24.0  // how long the first touch counts for, so that a tap leaves a dot
@@ -35,6 +39,7 @@ data Pose { position: Point, pressure: F64, time: Time }
 
 pub type Path {
   reported: Pressure,            // the latest sample's own pressure
+  is_firm: Bool,                 // whether a sample has been firm since there was last no pressure
   smoothed: Pose,                // the latest sample, without its jitter
   reached: Pose,                 // where the latest step ended
   arrived: Pose,                 // where and when the handle came to the place that it's near
@@ -60,7 +65,8 @@ pub fn Path.new(first: Sample) -> Path {
   claim result.latest_time() == first.time
 
   pose = first.pose()
-  Path { reported: first.pressure, smoothed: pose, reached: pose, arrived: pose }
+  is_firm = first.pressure >= firm_pressure
+  Path { reported: first.pressure, is_firm, smoothed: pose, reached: pose, arrived: pose }
 }
 
 pub spec fn Path.latest_time(self) -> Time { @smoothed.time }
@@ -73,6 +79,21 @@ pub fn Path.advance(edit self, sample: Sample) -> List<Step> {
   claim if succeeds { @latest_time() == sample.time }
 
   if sample.time < @smoothed.time { fail TimeWentBack {} }
+  steps = @follow(sample)
+  was_firm = @is_firm
+  @is_firm = sample.pressure >= firm_pressure or (was_firm and sample.pressure > 0.0)
+  is_tap = @is_firm and not was_firm and steps.all(step => step.pressure < min_pressure)
+  if is_tap { [@tap(sample)] } else { steps }
+}
+
+// A touch may end before its first step is due, so it gets one at once. Half its pressure is about
+// what smoothing would have let through by then. The later steps come just as they would have.
+fn Path.tap(self, sample: Sample) -> Step {
+  pressure = max(@smoothed.pressure, sample.pressure / 2.0)
+  Step { position: @smoothed.position, pressure, speed: 0.0, ms: touch_ms }
+}
+
+fn Path.follow(edit self, sample: Sample) -> List<Step> {
   reported = replace(edit @reported, sample.pressure)
   if reported == 0.0 and sample.pressure == 0.0 { return [@hover(sample)] }
 

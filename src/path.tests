@@ -130,6 +130,15 @@ test "a jump after a rest shares the limit on steps with the end of that rest" {
   expect (steps[1..].sum(step => step.ms) - 10.0).abs() < 1e-9
 }
 
+test "a tap's step doesn't put off the next, and comes once for each touch" {
+  var path = Path(Sample { ..at(0.0, 0.0, 0), pressure: 0.0 })
+  expect path.advance(Sample { ..at(0.0, 0.0, 4), pressure: 0.099 }).is_empty()
+  expect path.advance(at(0.0, 0.0, 8)).map(step => step.pressure) == [0.25]
+  expect path.advance(Sample { ..at(0.0, 0.0, 10), pressure: 0.05 }).is_empty()
+  expect path.advance(at(0.0, 0.0, 12)).is_empty()
+  expect path.advance(at(0.0, 0.0, 16)).map(step => step.ms) == [16.0]
+}
+
 test "the handle is always within 5 pixels of the stylus" (nudges: [(i8, i8, u8)]) {
   var path = Path(at(0.0, 0.0, 0)), sample = at(0.0, 0.0, 0)
   for (dx, dy, ms) in nudges {
