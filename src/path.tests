@@ -44,6 +44,7 @@ test "a turn swings no wider than the shorter of its two moves warrants" (nudges
   for index in 1..samples.size {
     (from, to) = (samples[index - 1].position(), samples[index].position())
     length = (to - from).length()
+    reached = path.reached
     steps = path.advance(samples[index])
 
     // The handle's lag allows 5 pixels more, and a quarter of the 8 that it can add to a move.
@@ -51,7 +52,9 @@ test "a turn swings no wider than the shorter of its two moves warrants" (nudges
       expect distance_to_line(step.position, from, to) < min(length, earlier_length) / 4.0 + 7.0
     }
 
-    if not steps.is_empty() { earlier_length = length }
+    // A tap's step is no part of a curve, so the next one carries on from the move before it.
+    is_tap = samples[index].pressure > 0.0 and path.reached == reached
+    if not steps.is_empty() and not is_tap { earlier_length = length }
   }
 }
 
