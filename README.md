@@ -40,7 +40,7 @@ The reply is up to 10,240 `patch` lines and then an `ink` line, or else one `err
 | `error bad_line` or `server_full` | The connection closes. A bad line isn't a command, or is over 256 bytes. |
 
 ### Rests, no pressure and taps
-A brush that rests makes a blot, which grows in ever rarer steps. However often it's reported, a rest of up to a minute takes at most 5,000 patches, and at most twice the ink that it takes as one `move`, plus 2,000 units.
+A brush that rests makes a blot, which grows in ever rarer steps. However often it's reported, a rest of up to a minute takes at most 5,000 patches, and at most twice the ink that it takes as one `move`, plus 2,000 units. A rest that's too short to get patches as one `move` is compared with the shortest one that does.
 
 A move gets no patches if it and the sample before it both have a pressure of 0. The stroke stays open, and marks again where pressure returns.
 
