@@ -774,3 +774,71 @@ test "a full dip resets a small brush, for every later stroke" with scenarios {
     }
   })
 }
+
+test "a rest's steps grow rarer" with scenarios {
+  with_server(() => {
+    _ = send("a", "dip\ndown 0 0 0.5 0\n")
+    replies = [96, 127, 128, 169, 170].map(time => send("a", "move 0 0 0.5 {time}\n"))
+    expect replies.map(reply => reply.count("patch")) == [40, 0, 40, 0, 40]
+    expect is_reply(replies[4], 40, "ink 1000000 11720 988280\n")
+  })
+}
+
+test "95 ms isn't yet a rest" with scenarios {
+  with_server(() => {
+    _ = send("a", "dip\ndown 0 0 0.5 0\n")
+    expect send("a", "move 0 0 0.5 95\n").count("patch") == 40
+    expect is_reply(send("a", "move 0 0 0.5 111\n"), 40, "ink 1000000 9560 990440\n")
+  })
+}
+
+test "`lift` doesn't finish a rest" with scenarios {
+  with_server(() => {
+    _ = send("a", "dip\ndown 0 0 0.5 0\nmove 0 0 0.5 3000\n")
+    expect send("a", "move 0 0 0.5 3900\nlift\n") == "ink 1000000 68480 931520\n".repeat(2)
+  })
+}
+
+test "a move with no pressure keeps time" with scenarios {
+  with_server(() => {
+    expect send("a", "dip\ndown 0 0 0 0\nmove 300 0 -0 100\n") == large_ink.repeat(3)
+    expect send("a", "move 310 0 0.8 99\n") == "error time_went_back\n"
+    expect is_reply(send("a", "move 310 0 0.8 100\n"), 33, "ink 1000000 182 999818\n")
+  })
+}
+
+test "the leftmost bad word is named" with scenarios {
+  with_server(() => {
+    expect send("a", "move x 0 2 -1\n") == "error bad_position\n"
+    expect send("a", "move 0 0 2 -1\n") == "error bad_pressure\n"
+    expect send("a", "move 0 0 1 -1\n") == "error bad_time\n"
+  })
+}
+
+test "a sheet's DIPPED falls when its brush is made small" with scenarios {
+  with_server(() => {
+    _ = send("a", "new k\ndip\ndown 0 0 0.5 0\nbrush small\n")
+    expect send("b", "show 1 40\nresume 1 k\n") == "sheet 1 40\nink 102600 2600 100000\n".repeat(2)
+    _ = send("b", "brush large\n")
+    expect send("b", "dip\n") == "ink 1002600 2600 1000000\n"
+  })
+}
+
+test "a last line with no ending is ignored" with scenarios {
+  sheet = "sheet 1 40\nink 1002600 2600 1000000\n"
+  with_server(() => {
+    _ = send("a", "new k\ndip\ndown 0 0 0.5 0\nbrush small\n")
+    _ = send("b", "resume 1 k\nbrush large\ndip\n")
+    expect send("c", "resume 1 k\nbrush small") == sheet
+    close("c")
+    wait(5s)
+    expect send("d", "show 1 40\n") == sheet
+  })
+}
+
+test "a browser's connection is closed with no reply" with scenarios {
+  with_server(() => {
+    reply = write_bytes("browser", "GET / HTTP/1.1\r\n\r\n", 1s)
+    expect reply.is_closed() and reply.bytes().is_empty()
+  })
+}
