@@ -2,10 +2,11 @@
 // look of a stroke can be tuned here with no risk to the account. Lengths are in pixels.
 import math { pi }
 import random
+import ./handle { Step }
 import ./ink { BristleIndex, Load, Units, bristle_count }
 import ./patch { Shape, units_per_coat }
-import ./path { Point, Step, min_pressure, mix }
 import ./size { BrushSize }
+import ./stylus { Point, mix }
 
 // A large bundle's radius at the lightest touch and at full pressure.
 const tip_radius = 0.6
@@ -62,7 +63,7 @@ pub fn Bristle.drag(edit self, step: Step, load: Load) -> Contact? {
   radius = spread(@size, step.pressure)
   @trail(step)
   from = replace(edit @tip, @bend + @seat * radius)
-  if step.pressure < min_pressure {
+  if step.is_off_paper() {
     @soak_ms = 0.0
     return none
   }

@@ -2,13 +2,15 @@
 part repeatable
 
 import ./bristle { Bristle }
+import ./handle { Step }
 import ./ink { Ink, Units, bristle_count, capacity, is_shared_fairly, total_lack }
 import ./patch { Patch }
-import ./path { Path, Sample, Step }
+import ./path { Path, first_touch }
 import ./size { BrushSize }
+import ./stylus { Sample }
 import ./track { has_followed, last_marks, marks }
 
-const max_patches = 10_240  // as README.md promises, so the claim holds path.stet to it
+const max_patches = 10_240  // as README.md promises, so the claim holds handle.stet to it
 
 pub type Movement = down(Sample) | move(Sample) | lift | dip(Units) | resize(BrushSize)
 
@@ -113,7 +115,7 @@ pub fn Brush.apply(edit self, movement: Movement) -> List<Patch> uses nothing {
 
   match movement {
     :down(sample) => {
-      touch = sample.first_touch()
+      touch = first_touch(sample)
       var bristles = List.filled_by(bristle_count, index => Bristle(index, @size, touch))
       patches = paint(edit bristles, edit @ink, [touch])
       @stroke = Stroke { path: Path(sample), bristles }

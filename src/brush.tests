@@ -1,6 +1,7 @@
 import random
 import ./ink { Load, bristle_capacity, brush_capacity }
-import ./path { Coordinate, Point, Pressure, Time, TimeWentBack }
+import ./path { TimeWentBack }
+import ./stylus { Coordinate, Point, Pressure, Time }
 
 fn dipped(units: Units = brush_capacity, size: BrushSize = :large) -> Brush {
   var brush = Brush { ..Brush(), size }
@@ -130,7 +131,7 @@ test "a resting brush makes a growing blot, however often the tablet reports" {
 // The ink that a brush lays while its pressure changes in one place, as reported in `count` moves.
 fn ink_in_place(from: Pressure, to: Pressure, ms: Time, count: Int = 1) -> Int {
   moves = List.filled_by(count, index => {
-    pressure = path.mix(from, to, F64(index + 1) / F64(count))
+    pressure = stylus.mix(from, to, F64(index + 1) / F64(count))
     Movement.move(at(0.0, 0.0, ms * (index + 1) / count, pressure))
   })
 
@@ -341,8 +342,8 @@ test "the one wet bristle marks at its own place in the bundle" {
   wet = each(0..bristle_count)
   touch = at(0.0, 0.0, 0)
   var brush = with_one_wet(wet, bristle_capacity)
-  var bristle = Bristle(wet, :large, touch.first_touch())
-  contact = bristle.drag(touch.first_touch(), bristle_capacity) else panic("it's wet")
+  var bristle = Bristle(wet, :large, first_touch(touch))
+  contact = bristle.drag(first_touch(touch), bristle_capacity) else panic("it's wet")
   expect brush.apply(:down(touch)) == [Patch { shape: contact.shape, ink: contact.wanted }]
   expect brush.ink.loads[wet] == bristle_capacity - contact.wanted
 }

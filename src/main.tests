@@ -4,9 +4,9 @@ import sha256
 import tasks
 import server/scenarios { checkpoint, close, send_sigterm, wait, write_bytes }
 import ./brush { Brush, Movement }
-import ./path { Sample }
 import ./protocol
 import ./size { BrushSize }
+import ./stylus { Sample }
 
 fn with_server(scenario: fn()) {
   scenarios.run(main, settings: ["--listen", "127.0.0.1:8090"], scenario)

@@ -1,5 +1,5 @@
 import ./patch { Shape }
-import ./path { Point }
+import ./stylus { Point }
 
 fn numbered(number: Int) -> Patch {
   point = Point { x: F64(number), y: 0.0 }

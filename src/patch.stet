@@ -1,7 +1,7 @@
 // The marks that the tablet draws.
 import math { pi }
 import ./ink { Load }
-import ./path { Point }
+import ./stylus { Point }
 
 // This much ink on a square pixel lets 1/e of the light through.
 pub const units_per_coat = 2.0

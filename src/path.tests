@@ -1,3 +1,5 @@
+import ./stylus { Coordinate, Point, mix }
+
 fn at(x: F64, y: F64, time: Int) -> Sample { Sample { x, y, pressure: 0.5, time } }
 
 fn steps_through(samples: [Sample]) -> List<Step> {
@@ -44,7 +46,7 @@ test "a turn swings no wider than the shorter of its two moves warrants" (nudges
   for index in 1..samples.size {
     (from, to) = (samples[index - 1].position(), samples[index].position())
     length = (to - from).length()
-    reached = path.reached
+    reached = path.handle.pose
     steps = path.advance(samples[index])
 
     // The handle's lag allows 5 pixels more, and a quarter of the 8 that it can add to a move.
@@ -53,7 +55,7 @@ test "a turn swings no wider than the shorter of its two moves warrants" (nudges
     }
 
     // A tap's step is no part of a curve, so the next one carries on from the move before it.
-    is_tap = samples[index].pressure > 0.0 and path.reached == reached
+    is_tap = samples[index].pressure > 0.0 and path.handle.pose == reached
     if not steps.is_empty() and not is_tap { earlier_length = length }
   }
 }
@@ -147,7 +149,7 @@ test "the handle is always within 5 pixels of the stylus" (nudges: [(i8, i8, u8)
   for (dx, dy, ms) in nudges {
     sample = at(sample.x + F64(dx), sample.y + F64(dy), sample.time + ms)
     _ = path.advance(sample)
-    expect (path.reached.position - sample.position()).length() < 5.0
+    expect (path.handle.pose.position - sample.position()).length() < 5.0
   }
 }
 

@@ -3,11 +3,11 @@ import ./brush { Movement }
 import ./ink { Ink, Units, brush_capacity }
 import ./paper { Whole }
 import ./patch { Patch }
-import ./path { Coordinate, Point, Pressure, Sample, Time }
 import ./rack { Summary }
 import ./refusal { Refusal }
 import ./sheet { SheetKey }
 import ./size { BrushSize }
+import ./stylus { Coordinate, Point, Pressure, Sample, Time }
 
 pub type Request =
   | draw(Movement)

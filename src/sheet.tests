@@ -1,4 +1,4 @@
-import ./path { Sample, Time }
+import ./stylus { Sample, Time }
 
 fn at(x: F64, time: Time) -> Sample { Sample { x, y: 0.0, pressure: 0.5, time } }
 

@@ -1,8 +1,8 @@
 // A plain model of painting, one bristle at a time, for brush.stet's claims. None of it runs.
 import ./bristle { Bristle, Contact }
+import ./handle { Step }
 import ./ink { Load, bristle_count }
 import ./patch { Patch }
-import ./path { Step }
 
 // One bristle after some steps, with the ink that it has left and its mark in the last step.
 spec data Track { bristle: Bristle, load: Load, mark: Patch? }
