@@ -63,7 +63,7 @@ pub fn Bristle.drag(edit self, step: Step, load: Load) -> Contact? {
   radius = spread(@size, step.pressure)
   @trail(step)
   from = replace(edit @tip, @bend + @seat * radius)
-  if step.is_off_paper() {
+  if not step.is_on_paper() {
     @soak_ms = 0.0
     return none
   }

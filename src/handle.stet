@@ -17,7 +17,7 @@ const min_pressure = 0.001
 // Where the handle has got to, and how long it took since the step before.
 pub data Step { position: Point, pressure: F64, speed: F64, ms: F64 }
 
-pub fn Step.is_off_paper(self) -> Bool { @pressure < min_pressure }
+pub fn Step.is_on_paper(self) -> Bool { @pressure >= min_pressure }
 
 pub type Handle {
   pub readonly pose: Pose,       // where the latest move ended

@@ -144,6 +144,15 @@ test "a tap's step doesn't put off the next, and comes once for each touch" {
   expect path.advance(at(0.0, 0.0, 16)).map(step => step.ms) == [16.0]
 }
 
+test "a tap gets just a dot, even if a step is due that wouldn't reach the paper" {
+  var path = Path(Sample { ..at(0.0, 0.0, 0), pressure: 0.0 })
+
+  // The first move is smoothed to just under 2 pixels, and the second to just over.
+  expect path.advance(Sample { ..at(3.64575, 0.0, 0), pressure: 0.0001 }).is_empty()
+  steps = path.advance(Sample { ..at(2.01, 0.0, 0), pressure: 0.1 })
+  expect steps.map(step => step.pressure) == [0.05] and path.handle.pose.position.x >= 2.0
+}
+
 test "the handle is always within 5 pixels of the stylus" (nudges: [(i8, i8, u8)]) {
   var path = Path(at(0.0, 0.0, 0)), sample = at(0.0, 0.0, 0)
   for (dx, dy, ms) in nudges {
