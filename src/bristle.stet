@@ -84,7 +84,7 @@ pub fn Bristle.drag(edit self, step: Step, load: Load) -> Contact? {
 
 // How freely ink reaches the tip, from 0 to 1. It falls as the bristle empties or hurries.
 fn ink_flow(size: BrushSize, load: Load, speed: F64) -> F64 {
-  emptiness = 1.0 - F64(load) / F64(size.full_load)
+  emptiness = 1.0 - F64(load) / F64(size.capacity)
   (1.0 - emptiness.powi(2)) / (1.0 + (speed / streak_speed).powi(3))
 }
 

@@ -3,7 +3,7 @@ part repeatable
 
 import ./bristle { Bristle }
 import ./handle { Step }
-import ./ink { Ink, Units, bristle_count, capacity, is_shared_fairly, total_lack }
+import ./ink { Ink, Units, bristle_count, capacity, is_shared_fairly, total_room }
 import ./patch { Patch }
 import ./path { Path, first_touch }
 import ./size { BrushSize }
@@ -59,7 +59,7 @@ pub fn Brush.apply(edit self, movement: Movement) -> List<Patch> uses nothing {
 
   // Only a dip adds ink, and it adds what was offered or what fits. Only a resize gives any back.
   claim @ink.dipped - old @ink.dipped == match movement {
-    :dip(offered) => min(offered, total_lack((old @ink).loads, @size))
+    :dip(offered) => min(offered, total_room((old @ink).loads, @size))
     :resize(_) => @ink.loads.sum() - (old @ink).loads.sum()
     else => 0
   }

@@ -1,9 +1,9 @@
 import random
-import ./ink { Load, bristle_capacity, brush_capacity }
+import ./ink { Load, full_dip }
 import ./path { TimeWentBack }
 import ./stylus { Coordinate, Point, Pressure, Time }
 
-fn dipped(units: Units = brush_capacity, size: BrushSize = :large) -> Brush {
+fn dipped(units: Units = full_dip, size: BrushSize = :large) -> Brush {
   var brush = Brush { ..Brush(), size }
   _ = brush.apply(:dip(units))
   brush
@@ -182,7 +182,7 @@ test "a brush that's low on ink streaks, runs dry, and is restored by a dip" {
   for _ in 0..12 { _ = brush.play(line()) }
   expect brush.ink.left() == 0 and brush.ink.laid == 50_000
   expect brush.play(line()).is_empty()
-  expect brush.play([Movement.dip(brush_capacity)] + line()) == painted(line())
+  expect brush.play([Movement.dip(full_dip)] + line()) == painted(line())
 }
 
 test "a tap leaves a dot" {
@@ -298,7 +298,7 @@ test "after a full dip, a stroke is the same whenever it's made" (earlier: [Move
     _ = brush.apply(movement) catch TimeWentBack(_) {}
   }
 
-  _ = brush.apply(:dip(brush_capacity))
+  _ = brush.apply(:dip(full_dip))
   expect brush.play(line(start: start)[..4]) == painted(line()[..4], brush.size)
 }
 
@@ -310,7 +310,7 @@ test "after a full dip, any movements give the same patches, whatever came befor
   later: Movements,
 ) {
   var used = dipped(), fresh = dipped(size: size)
-  for movement in earlier + [Movement.resize(size), :dip(brush_capacity)] {
+  for movement in earlier + [Movement.resize(size), :dip(full_dip)] {
     _ = used.apply(movement) catch TimeWentBack(_) {}
   }
 
@@ -330,7 +330,7 @@ test "ink stays near a straight move, of any length" (x: Coordinate, y: Coordina
 // A lifted brush whose bristles hold these loads.
 fn holding(loads: [Load]) -> Brush {
   var brush = dipped()
-  for index, load in loads { _ = brush.ink.lay(index, bristle_capacity - load) }
+  for index, load in loads { _ = brush.ink.lay(index, 25_000 - load) }
   brush
 }
 
@@ -341,11 +341,11 @@ fn with_one_wet(wet: Int, load: Load) -> Brush {
 test "the one wet bristle marks at its own place in the bundle" {
   wet = each(0..bristle_count)
   touch = at(0.0, 0.0, 0)
-  var brush = with_one_wet(wet, bristle_capacity)
+  var brush = with_one_wet(wet, 25_000)
   var bristle = Bristle(wet, :large, first_touch(touch))
-  contact = bristle.drag(first_touch(touch), bristle_capacity) else panic("it's wet")
+  contact = bristle.drag(first_touch(touch), 25_000) else panic("it's wet")
   expect brush.apply(:down(touch)) == [Patch { shape: contact.shape, ink: contact.wanted }]
-  expect brush.ink.loads[wet] == bristle_capacity - contact.wanted
+  expect brush.ink.loads[wet] == 25_000 - contact.wanted
 }
 
 test "a brush paints what its bristles would each paint alone" (loads: [Load; 40]) {
@@ -500,7 +500,7 @@ test "a firm stroke is solid black, and 13 to 20 pixels wide if small or about 4
   var brush = Brush()
   patches = brush.play([
     :resize(size),
-    :dip(brush_capacity),
+    :dip(full_dip),
     :down(at(50.0, 50.0, 0, 1.0)),
     :move(at(250.0, 50.0, 400, 1.0)),
   ])

@@ -4,15 +4,14 @@ import ./size { BrushSize }
 
 pub const bristle_count = 40
 
-// The most that there can be at any size.
-pub const bristle_capacity = BrushSize.large.full_load
-pub const brush_capacity = bristle_count * bristle_capacity
+// What a plain `dip` offers, which is enough to fill a brush of any size.
+pub const full_dip = bristle_count * BrushSize.large.capacity
 
 pub type BristleIndex = Int where 0 <= it < bristle_count
 pub type Units = Int where it >= 0
 
 // The ink in one bristle.
-pub type Load = Int where 0 <= it <= bristle_capacity
+pub type Load = Int where 0 <= it <= BrushSize.large.capacity
 
 pub type Ink {
   pub readonly loads: List<Load>,
@@ -49,7 +48,7 @@ fn after_dip(loads: [Load], offered: Units, size: BrushSize) -> List<Load> {
   proved require loads.size == bristle_count and every load in loads { load <= capacity(size) }
 
   claim result.size == bristle_count
-  claim result.sum() == loads.sum() + min(offered, total_lack(loads, size))
+  claim result.sum() == loads.sum() + min(offered, total_room(loads, size))
   claim if offered >= bristle_count * capacity(size) {
     every load in result { load == capacity(size) }
   }
@@ -60,14 +59,14 @@ fn after_dip(loads: [Load], offered: Units, size: BrushSize) -> List<Load> {
 
   // Shares are rounded down, and what's over is passed along, so the emptiest have to come last.
   order = fullest_first(loads)
-  rooms = order.map(bristle => size.full_load - loads[bristle])
-  prove rooms.sum() == total_lack(loads, size) <= bristle_count * size.full_load
+  rooms = order.map(bristle => size.capacity - loads[bristle])
+  prove rooms.sum() == total_room(loads, size) <= bristle_count * size.capacity
 
   taken = min(offered, rooms.sum())
   shares = share_out(taken, rooms)
 
   // Without this step, the claim about a full dip takes a long search.
-  prove if offered >= bristle_count * size.full_load {
+  prove if offered >= bristle_count * size.capacity {
     every at, share in shares { share == rooms[at] }
   }
 
@@ -83,7 +82,7 @@ fn after_dip(loads: [Load], offered: Units, size: BrushSize) -> List<Load> {
 
   // The three parts of a fair share are much quicker to prove one at a time.
   prove every bristle, load in loads {
-    is_enough(after[bristle] - load, taken, lack(load, size), total_lack(loads, size))
+    is_enough(after[bristle] - load, taken, room(load, size), total_room(loads, size))
   }
 
   prove every bristle in 0..bristle_count { after[bristle] <= capacity(size) }
@@ -102,30 +101,31 @@ pub fn Ink.give_back_spare(edit self, size: BrushSize) {
   claim @laid == old @laid
 
   for bristle in 0..bristle_count {
-    spare = max(@loads[bristle] - size.full_load, 0)
+    spare = max(@loads[bristle] - size.capacity, 0)
     @loads[bristle] -= spare
     @dipped -= spare
   }
 }
 
-// A bristle's part of the 100,000 or 1,000,000 units that README.md gives.
+// A bristle's part of the 100,000 or 1,000,000 units that README.md gives. It has its own numbers,
+// so that the claims hold size.stet to them.
 pub spec fn capacity(size: BrushSize) -> Int {
   if size is :small { 2_500 } else { 25_000 }
 }
 
-spec fn lack(load: Load, size: BrushSize) -> Int { capacity(size) - load }
+spec fn room(load: Load, size: BrushSize) -> Int { capacity(size) - load }
 
-pub spec fn total_lack(loads: [Load], size: BrushSize) -> Int {
-  loads.sum(load => lack(load, size))
+pub spec fn total_room(loads: [Load], size: BrushSize) -> Int {
+  loads.sum(load => room(load, size))
 }
 
-// Whether a dip gave each bristle at least its proportion, rounded down, no more than it lacked,
+// Whether a dip gave each bristle at least its proportion, rounded down, no more than its room,
 // and never less than it gave a fuller one.
 pub spec fn is_shared_fairly(before: [Load], after: [Load], size: BrushSize) -> Bool {
   before.size == after.size and every bristle, load in before {
     gain = after[bristle] - load
-    is_enough(gain, after.sum() - before.sum(), lack(load, size), total_lack(before, size))
-      and gain <= lack(load, size)
+    is_enough(gain, after.sum() - before.sum(), room(load, size), total_room(before, size))
+      and gain <= room(load, size)
       and every other, other_load in before {
         if other_load > load { gain >= after[other] - other_load }
       }
@@ -137,7 +137,7 @@ fn fullest_first(loads: [Load]) -> List<BristleIndex> {
   claim result.size == bristle_count
   claim every bristle in 0..bristle_count { result.has(bristle) }
   claim every size: BrushSize {
-    result.sum(bristle => lack(loads[bristle], size)) == total_lack(loads, size)
+    result.sum(bristle => room(loads[bristle], size)) == total_room(loads, size)
   }
 
   claim every later in 0..bristle_count {

@@ -27,12 +27,12 @@ test "a bristle runs dry while its neighbors are still wet" {
 // A brush whose bristles hold these loads.
 fn holding(loads: [Load]) -> Ink {
   var ink = Ink()
-  ink.dip(brush_capacity, :large)
-  for index, load in loads { _ = ink.lay(index, bristle_capacity - load) }
+  ink.dip(full_dip, :large)
+  for index, load in loads { _ = ink.lay(index, 25_000 - load) }
   ink
 }
 
-test "a dip into a used brush gives each bristle the same part of what it lacks" {
+test "a dip into a used brush gives each bristle the same part of its room" {
   var ink = holding(List.filled_by(40, index => [5_000, 25_000, 0, 15_000][index % 4]))
   ink.dip(110_000, :large)  // a fifth of the room
   expect ink.loads == List.filled_by(40, index => [9_000, 25_000, 5_000, 17_000][index % 4])

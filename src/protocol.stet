@@ -1,6 +1,6 @@
 // The lines that a tablet sends, and the lines that it gets back.
 import ./brush { Movement }
-import ./ink { Ink, Units, brush_capacity }
+import ./ink { Ink, Units, full_dip }
 import ./paper { Whole }
 import ./patch { Patch }
 import ./rack { Summary }
@@ -36,7 +36,7 @@ pub fn parse_request(line: [u8]) -> Request {
     ["down", x, y, pressure, time] => :draw(:down(parse_sample(x, y, pressure, time)))
     ["move", x, y, pressure, time] => :draw(:move(parse_sample(x, y, pressure, time)))
     ["lift"] => :draw(:lift)
-    ["dip"] => :draw(:dip(brush_capacity))
+    ["dip"] => :draw(:dip(full_dip))
     ["dip", units] => :draw(:dip(parse_units(units) else fail Refusal.bad_units))
     ["brush", size] => :draw(:resize(BrushSize.from_name(size) else fail Refusal.bad_size))
     ["new", key] => :new(parse_key(key))
