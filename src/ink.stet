@@ -1,6 +1,7 @@
 // The account of a brush's ink, in whole units. Only this module can add ink or take it away.
 import ./sharing { is_enough, share_out }
 import ./size { BrushSize }
+import ./whole { Whole }
 
 pub const bristle_count = 40
 
@@ -8,7 +9,7 @@ pub const bristle_count = 40
 pub const full_dip = bristle_count * BrushSize.large.capacity
 
 pub type BristleIndex = Int where 0 <= it < bristle_count
-pub type Units = Int where it >= 0
+pub type Units = Whole
 
 // The ink in one bristle.
 pub type Load = Int where 0 <= it <= BrushSize.large.capacity

@@ -1,10 +1,9 @@
 // The patches on a sheet, in order. Each movement edits a copy of its sheet, so all but the latest
 // patches are kept in pages that the copies share.
 import ./patch { Patch }
+import ./whole { Whole }
 
 const page_size = 512
-
-pub type Whole = Int where it >= 0
 
 pub type Paper {
   pub readonly patches: ProofOnly<List<Patch>>,  // the same, as one plain list

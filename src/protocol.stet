@@ -1,13 +1,13 @@
 // The lines that a tablet sends, and the lines that it gets back.
 import ./brush { Movement }
-import ./ink { Ink, Units, full_dip }
-import ./paper { Whole }
+import ./ink { Ink, full_dip }
 import ./patch { Patch }
 import ./rack { Summary }
 import ./refusal { Refusal }
 import ./sheet { SheetKey }
 import ./size { BrushSize }
-import ./stylus { Coordinate, Point, Pressure, Sample, Time }
+import ./stylus { Coordinate, Point, Pressure, Sample }
+import ./whole { Whole }
 
 pub type Request =
   | draw(Movement)
@@ -37,7 +37,7 @@ pub fn parse_request(line: [u8]) -> Request {
     ["move", x, y, pressure, time] => :draw(:move(parse_sample(x, y, pressure, time)))
     ["lift"] => :draw(:lift)
     ["dip"] => :draw(:dip(full_dip))
-    ["dip", units] => :draw(:dip(parse_units(units) else fail Refusal.bad_units))
+    ["dip", units] => :draw(:dip(parse_whole(units) else fail Refusal.bad_units))
     ["brush", size] => :draw(:resize(BrushSize.from_name(size) else fail Refusal.bad_size))
     ["new", key] => :new(parse_key(key))
     ["resume", number, key] => :resume(parse_number(number), parse_key(key))
@@ -121,16 +121,15 @@ fn parse_sample(x: Str, y: Str, pressure: Str, time: Str) -> Sample {
     x: parse_coordinate(x) else fail Refusal.bad_position,
     y: parse_coordinate(y) else fail Refusal.bad_position,
     pressure: parse_pressure(pressure) else fail Refusal.bad_pressure,
-    time: parse_time(time) else fail Refusal.bad_time,
+    time: parse_whole(time) else fail Refusal.bad_time,
   }
 }
 
 fn parse_coordinate(word: Str) -> Coordinate? { Coordinate.of(try word.to_float()) }
 fn parse_pressure(word: Str) -> Pressure? { Pressure.of(try word.to_float()) }
-fn parse_time(word: Str) -> Time? { Time.of(try word.to_int()) }
-fn parse_units(word: Str) -> Units? { Units.of(try word.to_int()) }
+fn parse_whole(word: Str) -> Whole? { Whole.of(try word.to_int()) }
+fn parse_number(word: Str) -> Whole { parse_whole(word) else fail Refusal.bad_number }
 fn parse_key(word: Str) -> SheetKey { SheetKey.of(word) else fail Refusal.bad_key }
-fn parse_number(word: Str) -> Whole { parse_units(word) else fail Refusal.bad_number }
 
 pub fn reply(patches: [Patch], ink: Ink) -> Text {
   claim result.bytes == reply_bytes(patches, ink)

@@ -1,10 +1,11 @@
 // The sheets that the server keeps, and the rules for who may draw on each.
 import ./brush { Movement }
 import ./ink { Ink }
-import ./paper { Whole, is_window }
+import ./paper { is_window }
 import ./patch { Patch }
 import ./refusal { Refusal }
 import ./sheet { Sheet, SheetKey }
+import ./whole { Whole }
 
 const max_sheets = 32
 const max_shown = 10_240

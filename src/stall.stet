@@ -3,10 +3,10 @@
 import shared_state { SharedState }
 import ./brush { Movement }
 import ./ink { Ink }
-import ./paper { Whole }
 import ./patch { Patch }
 import ./rack { Pass, Rack, Summary }
 import ./sheet { SheetKey }
+import ./whole { Whole }
 
 pub shared port Sheets = SharedState<Rack>
 

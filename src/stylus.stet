@@ -1,6 +1,7 @@
 // What the tablet reports, and how its jitter is smoothed away. Lengths are in pixels, and times
 // are in milliseconds.
 import vectors { Vec2 }
+import ./whole { Whole }
 
 const smoothing_ms = 25.0
 const max_lag = 3.0
@@ -8,7 +9,7 @@ const max_lag = 3.0
 pub type Point = Vec2<F64>
 pub type Coordinate = F64 where -1_000_000.0 <= it <= 1_000_000.0
 pub type Pressure = F64 where 0.0 <= it <= 1.0
-pub type Time = Int where it >= 0
+pub type Time = Whole
 
 // What the tablet reports.
 pub data Sample { x: Coordinate, y: Coordinate, pressure: Pressure, time: Time }
