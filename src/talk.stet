@@ -78,19 +78,6 @@ fn answer(edit tool: Tool, line: [u8]) -> Reply {
     result.text == "error {refusal.name}\n" and identical(tool, old tool)
   }
 
-  // A movement of the connection's own brush is refused only if it's a `move` whose time goes back.
-  // Otherwise it's applied once, and the reply is its patches and the account after it.
-  claim if protocol.parse_request(line) returns :draw(movement) and old tool is :own(brush) {
-    if movement is :move(sample) and brush.is_past(sample.time) {
-      result.text == "error time_went_back\n" and identical(tool, old tool)
-    } else {
-      applied(brush, movement) returns (after, patches)
-        and tool is :own(left)
-        and identical(left, after)
-        and result.text.bytes == protocol.reply_bytes(patches, after.ink)
-    }
-  }
-
   // Only a well-formed line is carried out, and only once. Its outcome is the reply.
   claim before carry_out(given, request) {
     protocol.parse_request(line) returns parsed
@@ -107,24 +94,38 @@ fn answer(edit tool: Tool, line: [u8]) -> Reply {
   claim never uses stall.Sheets except [carry_out]
   claim result.is_last == (protocol.parse_request(line) fails :bad_line)
 
-  request = protocol.parse_request(line) catch refusal { return refuse(refusal) }
-  Reply { text: carry_out(edit tool, request) catch refusal { refusal.line() } }
+  text = carry_out(edit tool, protocol.parse_request(line)) catch refusal { return refuse(refusal) }
+  Reply { text }
+}
+
+// A bad line closes the connection, since the client may be speaking some other protocol.
+fn refuse(refusal: Refusal) -> Reply {
+  Reply { text: refusal.line(), is_last: refusal is :bad_line }
 }
 
 fn carry_out(edit tool: Tool, request: Request) -> Text {
   // A refusal leaves the connection the brush or the sheet that it had.
   claim if fails { identical(tool, old tool) }
 
-  // The rack is asked for just what the tablet asked for, with its key or its own hold.
-  claim before stall.start(key) { request is :new(given) and key == given }
-  claim before stall.resume(number, key) {
-    request is :resume(asked, given) and number == asked and key == given
+  // The rack is changed at most once.
+  claim stall.start.calls.size + stall.resume.calls.size + stall.draw.calls.size <= 1
+
+  // A movement of the connection's own brush is refused only if it's a `move` whose time goes back.
+  // Otherwise it's applied once, and the reply is its patches and the account after it.
+  claim if request is :draw(movement) and old tool is :own(brush) {
+    if movement is :move(sample) and brush.is_past(sample.time) {
+      fails :time_went_back
+    } else {
+      succeeds
+        and applied(brush, movement) returns (after, patches)
+        and tool is :own(left)
+        and identical(left, after)
+        and result.bytes == protocol.reply_bytes(patches, after.ink)
+    }
   }
 
-  claim before stall.show(number, from) {
-    request is :show(asked, skipped) and number == asked and from == skipped
-  }
-
+  // A movement on a sheet goes to the rack with the connection's own hold, and the reply is the
+  // patches and the account that the rack answered.
   claim before stall.draw(hold, movement) {
     request is :draw(asked)
       and identical(movement, asked)
@@ -132,23 +133,37 @@ fn carry_out(edit tool: Tool, request: Request) -> Text {
       and identical(hold, held)
   }
 
-  claim stall.start.calls.size + stall.resume.calls.size + stall.draw.calls.size <= 1
-
-  // The reply is what the rack answered.
-  claim if succeeds {
-    match request {
-      :draw(_) => old tool is :own(_)
-        or (last stall.draw returned (patches, ink)
-          and result.bytes == protocol.reply_bytes(patches, ink)
-          and identical(tool, old tool))
-      :new(_) => any stall.start(_) returned taken { has_taken(tool, taken, result) }
-      :resume(_, _) => any stall.resume(_, _) returned taken { has_taken(tool, taken, result) }
-      :show(_, _) => last stall.show returned (patches, summary)
-        and result.bytes == protocol.sheet_reply_bytes(patches, summary)
-        and identical(tool, old tool)
-      :sheets => identical(tool, old tool)
-    }
+  claim if succeeds and request is :draw(_) and old tool is :sheet(_) {
+    last stall.draw returned (patches, ink)
+      and result.bytes == protocol.reply_bytes(patches, ink)
+      and identical(tool, old tool)
   }
+
+  // `new` and `resume` go to the rack with the tablet's key, and take the sheet that it hands over.
+  claim before stall.start(key) { request is :new(given) and key == given }
+  claim before stall.resume(number, key) {
+    request is :resume(asked, given) and number == asked and key == given
+  }
+
+  claim if succeeds and request is :new(_) {
+    any stall.start(_) returned taken { has_taken(tool, taken, result) }
+  }
+
+  claim if succeeds and request is :resume(_, _) {
+    any stall.resume(_, _) returned taken { has_taken(tool, taken, result) }
+  }
+
+  // `show` passes on what the rack answered. Neither it nor `sheets` disturbs the asker.
+  claim before stall.show(number, from) {
+    request is :show(asked, skipped) and number == asked and from == skipped
+  }
+
+  claim if succeeds and request is :show(_, _) {
+    last stall.show returned (patches, summary)
+      and result.bytes == protocol.sheet_reply_bytes(patches, summary)
+  }
+
+  claim if request is :show(_, _) | :sheets { identical(tool, old tool) }
 
   match request {
     :draw(movement) => {
@@ -184,11 +199,6 @@ fn take_sheet(edit tool: Tool, take taken: (Hold, Summary)) -> Text {
 fn draw_alone(edit brush: Brush, movement: Movement) -> (List<Patch>, Ink) uses nothing {
   patches = brush.apply(movement) catch TimeWentBack(_) { fail Refusal.time_went_back }
   (patches, brush.ink)
-}
-
-// A bad line closes the connection, since the client may be speaking some other protocol.
-fn refuse(refusal: Refusal) -> Reply {
-  Reply { text: refusal.line(), is_last: refusal is :bad_line }
 }
 
 // The listener calls this whenever a connection ends, unless handle_connection returned normally.
