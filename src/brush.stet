@@ -3,7 +3,7 @@ part repeatable
 
 import ./bristle { Bristle }
 import ./handle { Step }
-import ./ink { Ink, Units, bristle_count, capacity, is_shared_fairly, total_room }
+import ./ink { BristleIndex, Ink, Units, bristle_count, capacity, is_shared_fairly, total_room }
 import ./patch { Patch }
 import ./path { Path, first_touch }
 import ./size { BrushSize }

@@ -1,58 +1,65 @@
-// What a stroke depends on. Those are rules about two brushes, so they're claimed of functions that
-// draw with both. The server never calls them.
+// What a stroke depends on. These are rules about two brushes, so each is claimed of a function
+// that draws with both, whatever each has done before. The server never calls them.
 part of brush
 
-// Draws the same stroke with any two brushes, whatever each has done before.
-pub fn draw_with_both(
+// The patches that each brush drew.
+pub data Drawings { first: List<Patch>, second: List<Patch> }
+
+// At one size, and with the same ink in each bristle, two brushes give the same patches.
+pub fn same_ink_gives_same_stroke(
   take first: Brush,
   take second: Brush,
   start: Sample,
   moves: [Sample],
-) -> ProofOnly<Bool> {
-  claim succeeds and result
+) -> Drawings {
+  require first.size == second.size and first.ink.loads == second.ink.loads
+  claim succeeds and identical(result.first, result.second)
 
-  spec began_alike = range_list(0, bristle_count).map(index => {
-    first.size == second.size and first.ink.loads[index] == second.ink.loads[index]
-  })
-
-  spec is_same_ink = first.size == second.size and first.ink.loads == second.ink.loads
   var first_patches = first.apply(:down(start)), second_patches = second.apply(:down(start))
   for sample in moves {
-    invariant first.stroke is some(one)
-      and second.stroke is some(other)
-      and identical(one.path, other.path)
-      and every index in 0..bristle_count {
-        if began_alike[index] {
-          first.ink.loads[index] == second.ink.loads[index]
-            and identical(one.bristles[index], other.bristles[index])
-        }
-      }
-
-    invariant if is_same_ink { identical(first_patches, second_patches) }
+    invariant first.ink.loads == second.ink.loads
+    invariant identical(first.stroke, second.stroke) and identical(first_patches, second_patches)
 
     first_patches.append(first.apply(:move(sample)) catch _ { [] })
     second_patches.append(second.apply(:move(sample)) catch _ { [] })
   }
 
-  // At one size, and with the same ink in each bristle, they give the same patches.
-  spec is_repeated = not is_same_ink or identical(first_patches, second_patches)
-
-  // What a bristle spends doesn't depend on what the others hold.
-  spec is_own_ink = every index in 0..bristle_count {
-    if began_alike[index] { first.ink.loads[index] == second.ink.loads[index] }
-  }
-
-  proof_only(is_repeated and is_own_ink)
+  Drawings { first: first_patches, second: second_patches }
 }
 
-// Whatever two brushes did before, a full dip at one size makes them draw alike from then on.
-pub fn dip_both_and_draw(
+// What one bristle spends in a stroke doesn't depend on what the others hold.
+pub fn bristle_ignores_the_others_ink(
+  edit first: Brush,
+  edit second: Brush,
+  index: BristleIndex,
+  start: Sample,
+  moves: [Sample],
+) {
+  require first.size == second.size and first.ink.loads[index] == second.ink.loads[index]
+  claim succeeds and first.ink.loads[index] == second.ink.loads[index]
+
+  _ = first.apply(:down(start))
+  _ = second.apply(:down(start))
+  for sample in moves {
+    invariant first.ink.loads[index] == second.ink.loads[index]
+    invariant first.stroke is some(one)
+      and second.stroke is some(other)
+      and identical(one.path, other.path)
+      and identical(one.bristles[index], other.bristles[index])
+
+    _ = first.apply(:move(sample)) catch _ {}
+    _ = second.apply(:move(sample)) catch _ {}
+  }
+}
+
+// After a full dip at one size, two brushes give the same patches for any later movements.
+pub fn full_dip_resets_any_brush(
   take first: Brush,
   take second: Brush,
   size: BrushSize,
   movements: [Movement],
-) -> ProofOnly<Bool> {
-  claim succeeds and result
+) -> Drawings {
+  claim succeeds and identical(result.first, result.second)
 
   _ = first.apply(:resize(size))
   _ = second.apply(:resize(size))
@@ -67,5 +74,5 @@ pub fn dip_both_and_draw(
     second_patches.append(second.apply(movement) catch _ { [] })
   }
 
-  proof_only(identical(first_patches, second_patches))
+  Drawings { first: first_patches, second: second_patches }
 }
