@@ -1,4 +1,5 @@
 import random
+import ./helpers/hand { Nudge, at, nudged }
 import ./ink { Load, full_dip }
 import ./path { TimeWentBack }
 import ./stylus { Coordinate, Point, Pressure, Time }
@@ -19,10 +20,6 @@ fn Brush.play(edit self, movements: [Movement]) -> List<Patch> {
 fn painted(movements: [Movement], size: BrushSize = :large) -> List<Patch> {
   var brush = dipped(size: size)
   brush.play(movements)
-}
-
-fn at(x: F64, y: F64, time: Time, pressure: Pressure = 0.8) -> Sample {
-  Sample { x, y, pressure, time }
 }
 
 // A stroke along the x axis from 0 to 400, with a sample every 20 pixels.
@@ -232,27 +229,20 @@ test "a long move at no pressure draws no hairline, even just after a release" {
   }
 }
 
-// A move from wherever the stylus was.
-data Nudge { dx: i8, dy: i8, pressure: Pressure, ms: u8 }
-
-fn Sample.nudged(self, nudge: Nudge) -> Sample {
-  at(@x + F64(nudge.dx) / 4.0, @y + F64(nudge.dy) / 4.0, @time + nudge.ms, nudge.pressure)
-}
-
 test "moves at no pressure get no patches, then or later, whatever came before" (
   size: BrushSize,
-  earlier: [Nudge; 3],
-  released: [Nudge; 4],
+  earlier: [Nudge<32, 255>; 3],
+  released: [Nudge<32, 255>; 4],
 ) {
   var brush = dipped(size: size), sample = at(0.0, 0.0, 0)
   _ = brush.apply(:down(sample))
   for nudge in earlier {
-    sample = sample.nudged(nudge)
+    sample = nudged(sample, nudge)
     _ = brush.apply(:move(sample))
   }
 
   for index, nudge in released {
-    sample = sample.nudged(Nudge { ..nudge, pressure: 0.0 })
+    sample = Sample { ..nudged(sample, nudge), pressure: 0.0 }
     patches = brush.apply(:move(sample))
     if index > 0 { expect patches.size == 0 }
   }
@@ -621,22 +611,15 @@ test "any rest takes little more than it does as one move, however it's reported
   if end >= 12_000 { expect reach(often) >= 0.95 * reach(once) - 0.5 }
 }
 
-type TapMs = Int where 0 <= it <= 20
-type Drift = F64 where -4.0 <= it <= 4.0
 type Faint = F64 where 0.0 <= it < 0.1
 type Firm = F64 where 0.1 <= it <= 1.0
-data Twitch { dx: Drift, dy: Drift, ms: TapMs }
-
-fn Sample.twitched(self, twitch: Twitch, pressure: Pressure) -> Sample {
-  at(@x + twitch.dx, @y + twitch.dy, @time + twitch.ms, pressure)
-}
 
 test "any tap has marked by its first firm sample, with or without a `down` of its own" (
   size: BrushSize,
-  lead_in: [(Twitch, Faint); 2],
-  press: Twitch,
+  lead_in: [(Nudge<4, 20>, Faint); 2],
+  press: Nudge<4, 20>,
   pressure: Firm,
-  away: Nudge,
+  away: Nudge<32, 255>,
 ) {
   count = each(0..=2)
   faintness = each(0.0, 0.01, 1.0)
@@ -644,19 +627,19 @@ test "any tap has marked by its first firm sample, with or without a `down` of i
   _ = brush.apply(:down(sample))
   for _ in 0..2 {
     var tap = List<Patch>()
-    for (twitch, faint) in lead_in[..count] {
-      sample = sample.twitched(twitch, faint * faintness)
+    for (nudge, faint) in lead_in[..count] {
+      sample = Sample { ..nudged(sample, nudge), pressure: faint * faintness }
       tap.append(brush.apply(:move(sample)))
     }
 
-    sample = sample.twitched(press, pressure)
+    sample = Sample { ..nudged(sample, press), pressure }
     tap.append(brush.apply(:move(sample)))
     expect not tap.is_empty()
 
     // The stylus lets go and moves on, but the stroke stays open.
     sample = Sample { ..sample, pressure: 0.0 }
     _ = brush.apply(:move(sample))
-    sample = sample.nudged(Nudge { ..away, pressure: 0.0 })
+    sample = Sample { ..nudged(sample, away), pressure: 0.0 }
     _ = brush.apply(:move(sample))
   }
 }

@@ -1,9 +1,9 @@
 // These tests run the real main on a simulated network and clock.
 import codec
 import sha256
-import tasks
 import server/scenarios { checkpoint, close, send_sigterm, wait, write_bytes }
 import ./brush { Brush, Movement }
+import ./helpers/hand { Nudge, at, nudged }
 import ./protocol
 import ./size { BrushSize }
 import ./stylus { Sample }
@@ -166,31 +166,28 @@ test "a shutdown doesn't wait for an idle tablet" with scenarios {
   })
 }
 
-// Generated samples are nearly always far apart. These stay within one character, as a hand does.
-type Offset = Int where -12 <= it <= 12
-type Tenths = Int where 0 <= it <= 10
-type Delay = Int where -3 <= it <= 60
-data Nudge { dx: Offset, dy: Offset, pressure: Tenths, ms: Delay }
-type Gesture = down(Nudge) | moves([Nudge; 3]) | lift | dip(u16) | bad_number
+// These stay within one character, as a hand does.
+type SmallNudge = Nudge<12, 63>
+type Gesture = down(SmallNudge) | moves([SmallNudge; 3]) | lift | dip(u16) | bad_number
 type Gestures = List<Gesture> where it.size <= 10
 
 // A line, and what README.md says that it does.
 data Command { line: Text, refusal: Text? = none, may_mark: Bool = false, offered: Int = 0 }
 
-type Hand { x: Int = 0, y: Int = 0, time: Int = 1000, stroke_time: Int? = none }
+type Hand { sample: Sample = at(0.0, 0.0, 1000), stroke_time: Int? = none }
 
-fn Hand.advance(edit self, nudge: Nudge) -> Text {
-  @x += nudge.dx
-  @y += nudge.dy
-  @time += nudge.ms
-  "{@x} {@y} {F64(nudge.pressure) / 10.0} {@time}"
+// The clock loses 3 ms at each sample, so that some go back in time.
+fn Hand.advance(edit self, nudge: SmallNudge) -> Text {
+  @sample = nudged(@sample, nudge)
+  @sample.time -= 3
+  "{@sample.x} {@sample.y} {@sample.pressure} {@sample.time}"
 }
 
-fn Hand.drag(edit self, nudge: Nudge) -> Command {
+fn Hand.drag(edit self, nudge: SmallNudge) -> Command {
   line = "move {@advance(nudge)}\n"
   latest = @stroke_time else return Command { line }
-  if @time < latest { return Command { line, refusal: "time_went_back" } }
-  @stroke_time = @time
+  if @sample.time < latest { return Command { line, refusal: "time_went_back" } }
+  @stroke_time = @sample.time
   Command { line, may_mark: true }
 }
 
@@ -198,7 +195,7 @@ fn Hand.make(edit self, gesture: Gesture) -> List<Command> {
   match gesture {
     :down(nudge) => {
       line = "down {@advance(nudge)}\n"
-      @stroke_time = @time
+      @stroke_time = @sample.time
       [Command { line, may_mark: true }]
     }
     :moves(nudges) => nudges.map(nudge => @drag(nudge))
@@ -217,7 +214,7 @@ fn Hand.make(edit self, gesture: Gesture) -> List<Command> {
 // Each session begins with a wet brush on the paper, so that most of them draw something.
 fn session(gestures: [Gesture]) -> List<Command> {
   var hand = Hand {}, commands: List<Command> = [Command { line: "dip 900000\n", offered: 900_000 }]
-  commands.append(hand.make(:down(Nudge { dx: 0, dy: 0, pressure: 5, ms: 0 })))
+  commands.append(hand.make(:down(Nudge { dx: 0.0, dy: 0.0, pressure: 0.5, ms: 0 })))
   for gesture in gestures { commands.append(hand.make(gesture)) }
   commands
 }
@@ -526,6 +523,7 @@ test "an older connection's end doesn't cost the newer one its sheet" with scena
 type Tablet = a | b | c
 type Word = lotus | peach
 type Number = Int where 0 <= it <= 4
+type Offset = Int where -12 <= it <= 12
 
 type Action =
   | new(Word)
@@ -569,8 +567,8 @@ fn Model.hold(edit self, tablet: Tablet, take sheet: ModelSheet) -> Text {
 
 fn Model.start(edit self, tablet: Tablet, key: Word) -> Text {
   if @sheets.size == 32 {
-    at = @sheets.find_where(sheet => sheet.holder is none) else return "error no_room\n"
-    @sheets.remove(at)
+    index = @sheets.find_where(sheet => sheet.holder is none) else return "error no_room\n"
+    @sheets.remove(index)
   }
 
   @made += 1
@@ -578,9 +576,9 @@ fn Model.start(edit self, tablet: Tablet, key: Word) -> Text {
 }
 
 fn Model.resume(edit self, tablet: Tablet, number: Int, key: Word) -> Text {
-  at = @sheets.find_where(sheet => sheet.number == number) else return "error no_sheet\n"
-  if @sheets[at].key != key { return "error wrong_key\n" }
-  sheet = @sheets.remove(at)
+  index = @sheets.find_where(sheet => sheet.number == number) else return "error no_sheet\n"
+  if @sheets[index].key != key { return "error wrong_key\n" }
+  sheet = @sheets.remove(index)
   @hold(tablet, sheet)
 }
 
@@ -595,9 +593,9 @@ fn Model.draw(edit self, tablet: Tablet, movement: Movement) -> Text {
     return protocol.reply(patches, own.ink)
   }
 
-  at = @sheets.find_where(sheet => sheet.holder == tablet) else return "error sheet_taken\n"
-  patches = @sheets[at].brush.apply(movement) catch _ { return "error time_went_back\n" }
-  var sheet = @sheets.remove(at)
+  index = @sheets.find_where(sheet => sheet.holder == tablet) else return "error sheet_taken\n"
+  patches = @sheets[index].brush.apply(movement) catch _ { return "error time_went_back\n" }
+  var sheet = @sheets.remove(index)
   reply = protocol.reply(patches, sheet.brush.ink)
   sheet.lines.append(reply.lines()[..patches.size].map(line => "{line}\n"))
   @sheets.push(sheet)
@@ -612,8 +610,8 @@ fn Model.compare(edit self, tablet: Tablet, action: Action) {
     :show(number, from) => ("show {number} {from}", @show(number, from))
     :dip => ("dip", @draw(tablet, :dip(1_000_000)))
     :resize(size) => ("brush {size.name}", @draw(tablet, :resize(size)))
-    :down(x) => ("down {x} 0 0.5 1", @draw(tablet, :down(sample_at(x, 1))))
-    :move(x, time) => ("move {x} 0 0.5 {time}", @draw(tablet, :move(sample_at(x, time))))
+    :down(x) => ("down {x} 0 0.5 1", @draw(tablet, :down(at(F64(x), 0.0, 1, 0.5))))
+    :move(x, time) => ("move {x} 0 0.5 {time}", @draw(tablet, :move(at(F64(x), 0.0, time, 0.5))))
     :lift => ("lift", @draw(tablet, :lift))
     :hang_up => {
       _ = send(tablet.name, "sheets\n")  // so that there's a connection to close
@@ -628,8 +626,6 @@ fn Model.compare(edit self, tablet: Tablet, action: Action) {
   numbers = @sheets.map(sheet => sheet.number).sorted()
   expect send(tablet.name, "{line}\nsheets\n") == expected + listing(numbers)
 }
-
-fn sample_at(x: Offset, time: u8) -> Sample { Sample { x: F64(x), y: 0.0, pressure: 0.5, time } }
 
 test "any tablets' lines get the replies of a plain model" (actions: Actions) with scenarios {
   with_server(() => {

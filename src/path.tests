@@ -1,6 +1,5 @@
-import ./stylus { Coordinate, Point, mix }
-
-fn at(x: F64, y: F64, time: Int) -> Sample { Sample { x, y, pressure: 0.5, time } }
+import ./helpers/hand { Nudge, at, nudged }
+import ./stylus { Coordinate, mix }
 
 fn steps_through(samples: [Sample]) -> List<Step> {
   var path = Path(samples[0]), steps = List<Step>()
@@ -8,19 +7,8 @@ fn steps_through(samples: [Sample]) -> List<Step> {
   steps
 }
 
-// A move from wherever the stylus was. It may be a tremor, a jump or a long pause.
-data Nudge { dx: i8, dy: i8, pressure: Pressure, ms: u16 }
-
-fn wander(nudges: [Nudge]) -> List<Sample> {
-  var samples: List<Sample> = [at(0.0, 0.0, 0)]
-  for index, nudge in nudges {
-    from = samples[index]
-    to = at(from.x + F64(nudge.dx), from.y + F64(nudge.dy), from.time + nudge.ms)
-    samples.push(Sample { ..to, pressure: nudge.pressure })
-  }
-
-  samples
-}
+// This may be a tremor, a jump or a long pause.
+type AnyNudge = Nudge<128, 65_535>
 
 test "a shaky line is steadied" {
   samples = List.filled_by(100, i => at(F64(i), F64([0, 1, -1][i % 3]), 4 * i))
@@ -40,14 +28,15 @@ fn distance_to_line(point: Point, from: Point, to: Point) -> F64 {
   (point - from - direction * along).length()
 }
 
-test "a turn swings no wider than the shorter of its two moves warrants" (nudges: [Nudge; 30]) {
-  samples = wander(nudges)
-  var path = Path(samples[0]), earlier_length = 0.0
-  for index in 1..samples.size {
-    (from, to) = (samples[index - 1].position(), samples[index].position())
+test "a turn swings no wider than the shorter of its two moves warrants" (nudges: [AnyNudge; 30]) {
+  var sample = at(0.0, 0.0, 0, 0.5), path = Path(sample), earlier_length = 0.0
+  for nudge in nudges {
+    from = sample.position()
+    sample = nudged(sample, nudge)
+    to = sample.position()
     length = (to - from).length()
     reached = path.handle.pose
-    steps = path.advance(samples[index])
+    steps = path.advance(sample)
 
     // The handle's lag allows 5 pixels more, and a quarter of the 8 that it can add to a move.
     for step in steps {
@@ -55,7 +44,7 @@ test "a turn swings no wider than the shorter of its two moves warrants" (nudges
     }
 
     // A tap's step is no part of a curve, so the next one carries on from the move before it.
-    is_tap = samples[index].pressure > 0.0 and path.handle.pose == reached
+    is_tap = sample.pressure > 0.0 and path.handle.pose == reached
     if not steps.is_empty() and not is_tap { earlier_length = length }
   }
 }
@@ -83,11 +72,10 @@ test "samples with the same time have a finite speed" {
   expect steps.all(step => 0.0 < step.speed < 10.0 and step.position.is_finite())
 }
 
-test "the pressure soon matches the stylus's, whatever came before" (nudges: [Nudge; 30]) {
-  samples = wander(nudges)
-  var path = Path(samples[0])
-  for index in 1..samples.size {
-    (from, to) = (samples[index - 1], samples[index])
+test "the pressure soon matches the stylus's, whatever came before" (nudges: [AnyNudge; 30]) {
+  var to = at(0.0, 0.0, 0, 0.5), path = Path(to)
+  for nudge in nudges {
+    from = replace(edit to, nudged(to, nudge))
     for step in path.advance(to) {
       gone = (step.position - from.position()).length()
       if gone < 50.0 { continue }
@@ -97,10 +85,11 @@ test "the pressure soon matches the stylus's, whatever came before" (nudges: [Nu
   }
 }
 
-test "the speed soon matches a steady pace, whatever came before" (earlier: [Nudge; 4]) {
+test "the speed soon matches a steady pace, whatever came before" (earlier: [AnyNudge; 4]) {
   pace = each(0.5, 3.0)
   gap = each(4, 16, 60)
-  var samples = wander(earlier)
+  var samples: List<Sample> = [at(0.0, 0.0, 0, 0.5)]
+  for index, nudge in earlier { samples.push(nudged(samples[index], nudge)) }
   start = samples[earlier.size]
   for ms in gap..=240 by gap {
     samples.push(at(start.x + pace * F64(ms), start.y, start.time + ms))
@@ -136,27 +125,27 @@ test "a jump after a rest shares the limit on steps with the end of that rest" {
 }
 
 test "a tap's step doesn't put off the next, and comes once for each touch" {
-  var path = Path(Sample { ..at(0.0, 0.0, 0), pressure: 0.0 })
-  expect path.advance(Sample { ..at(0.0, 0.0, 4), pressure: 0.099 }).is_empty()
-  expect path.advance(at(0.0, 0.0, 8)).map(step => step.pressure) == [0.25]
-  expect path.advance(Sample { ..at(0.0, 0.0, 10), pressure: 0.05 }).is_empty()
-  expect path.advance(at(0.0, 0.0, 12)).is_empty()
-  expect path.advance(at(0.0, 0.0, 16)).map(step => step.ms) == [16.0]
+  var path = Path(at(0.0, 0.0, 0, 0.0))
+  expect path.advance(at(0.0, 0.0, 4, 0.099)).is_empty()
+  expect path.advance(at(0.0, 0.0, 8, 0.5)).map(step => step.pressure) == [0.25]
+  expect path.advance(at(0.0, 0.0, 10, 0.05)).is_empty()
+  expect path.advance(at(0.0, 0.0, 12, 0.5)).is_empty()
+  expect path.advance(at(0.0, 0.0, 16, 0.5)).map(step => step.ms) == [16.0]
 }
 
 test "a tap gets just a dot, even if a step is due that wouldn't reach the paper" {
-  var path = Path(Sample { ..at(0.0, 0.0, 0), pressure: 0.0 })
+  var path = Path(at(0.0, 0.0, 0, 0.0))
 
   // The first move is smoothed to just under 2 pixels, and the second to just over.
-  expect path.advance(Sample { ..at(3.64575, 0.0, 0), pressure: 0.0001 }).is_empty()
-  steps = path.advance(Sample { ..at(2.01, 0.0, 0), pressure: 0.1 })
+  expect path.advance(at(3.64575, 0.0, 0, 0.0001)).is_empty()
+  steps = path.advance(at(2.01, 0.0, 0, 0.1))
   expect steps.map(step => step.pressure) == [0.05] and path.handle.pose.position.x >= 2.0
 }
 
-test "the handle is always within 5 pixels of the stylus" (nudges: [(i8, i8, u8)]) {
-  var path = Path(at(0.0, 0.0, 0)), sample = at(0.0, 0.0, 0)
-  for (dx, dy, ms) in nudges {
-    sample = at(sample.x + F64(dx), sample.y + F64(dy), sample.time + ms)
+test "the handle is always within 5 pixels of the stylus" (nudges: [Nudge<128, 255>]) {
+  var sample = at(0.0, 0.0, 0), path = Path(sample)
+  for nudge in nudges {
+    sample = Sample { ..nudged(sample, nudge), pressure: sample.pressure }
     _ = path.advance(sample)
     expect (path.handle.pose.position - sample.position()).length() < 5.0
   }
