@@ -1,68 +1,10 @@
 import random
+import ./helpers/brushes { Movements, dipped, line, painted, play, play_history }
 import ./helpers/hand { Nudge, at, nudged }
+import ./helpers/marks { center, darkness, ink_in, reach, streaks_at }
 import ./ink { Load, full_dip }
 import ./path { TimeWentBack }
 import ./stylus { Coordinate, Point, Pressure, Time }
-
-fn dipped(units: Units = full_dip, size: BrushSize = :large) -> Brush {
-  var brush = Brush { ..Brush(), size }
-  _ = brush.apply(:dip(units))
-  brush
-}
-
-fn Brush.play(edit self, movements: [Movement]) -> List<Patch> {
-  var patches = List<Patch>()
-  for movement in movements { patches.append(@apply(movement)) }
-  patches
-}
-
-// What a full brush leaves.
-fn painted(movements: [Movement], size: BrushSize = :large) -> List<Patch> {
-  var brush = dipped(size: size)
-  brush.play(movements)
-}
-
-// A stroke along the x axis from 0 to 400, with a sample every 20 pixels.
-fn line(ms_per_sample: Int = 40, pressure: Pressure = 0.8, start: Time = 0) -> List<Movement> {
-  List.filled_by(21, index => {
-    sample = at(F64(20 * index), 0.0, start + ms_per_sample * index, pressure)
-    if index == 0 { Movement.down(sample) } else { Movement.move(sample) }
-  })
-}
-
-fn ink_in(patches: [Patch]) -> Int { patches.sum(patch => patch.ink) }
-
-fn center(patches: [Patch]) -> Point {
-  var total = Point { x: 0.0, y: 0.0 }
-  for patch in patches { total += patch.shape.to }
-  total / F64(patches.size)
-}
-
-// How far the ink reaches from the x axis.
-fn reach(patches: [Patch]) -> F64 {
-  var farthest = 0.0
-  for patch in patches {
-    farthest = max(farthest, patch.shape.to.y.abs() + patch.shape.width / 2.0)
-  }
-
-  farthest
-}
-
-// How many separate bands of ink cross the upright line at x.
-fn streaks_at(patches: [Patch], x: F64) -> Int {
-  crossing = patches.map(patch => patch.shape).filter(shape => shape.from.x <= x <= shape.to.x)
-  is_inked = List.filled_by(600, index => {
-    y = F64(index - 300) / 10.0
-    crossing.any(shape => (shape.to.y - y).abs() <= shape.width / 2.0)
-  })
-
-  var streaks = 0
-  for index in 1..is_inked.size {
-    if is_inked[index] and not is_inked[index - 1] { streaks += 1 }
-  }
-
-  streaks
-}
 
 test "bristles spread under pressure" {
   expect 0.5 < reach(painted(line(pressure: 0.05))) < 3.0
@@ -84,7 +26,7 @@ test "a quick press or release holds for the long move after it" {
 
 test "bristles trail behind the handle, and swing round after a turn" {
   var brush = dipped()
-  before = center(brush.play(line()).last_items(bristle_count))
+  before = center(play(edit brush, line()).last_items(bristle_count))
   expect 380.0 < before.x < 392.0 and before.y.abs() < 3.0
 
   // The handle turns a corner at (400, 0).
@@ -120,7 +62,7 @@ test "slow writing that's reported every 8 ms keeps its width and its ink" {
 test "a resting brush makes a growing blot, however often the tablet reports" {
   touch = Movement.down(at(0.0, 0.0, 0))
   once = painted([touch, :move(at(0.0, 0.0, 2000))])
-  often = painted([touch] + List.filled_by(500, i => Movement.move(at(0.0, 0.0, 4 * (i + 1)))))
+  often = painted([touch] + resting(0.8, 2000, gap: 4))
   expect reach(once) > reach(painted([touch])) + 4.0
   expect (reach(once) - reach(often)).abs() < 1.0
 }
@@ -175,11 +117,11 @@ test "a flick streaks, even after a pause that one move reports" {
 
 test "a brush that's low on ink streaks, runs dry, and is restored by a dip" {
   var brush = dipped(50_000)
-  expect streaks_at(brush.play(line()), 300.0) >= 3
-  for _ in 0..12 { _ = brush.play(line()) }
+  expect streaks_at(play(edit brush, line()), 300.0) >= 3
+  for _ in 0..12 { _ = play(edit brush, line()) }
   expect brush.ink.left() == 0 and brush.ink.laid == 50_000
-  expect brush.play(line()).is_empty()
-  expect brush.play([Movement.dip(full_dip)] + line()) == painted(line())
+  expect play(edit brush, line()).is_empty()
+  expect play(edit brush, [Movement.dip(full_dip)] + line()) == painted(line())
 }
 
 test "a tap leaves a dot" {
@@ -202,15 +144,15 @@ test "a quick tap leaves a dot, though its `down` has no pressure" {
 
 test "there's no mark without ink, or without pressure" {
   var dry = Brush()
-  expect dry.play(line()).is_empty()
+  expect play(edit dry, line()).is_empty()
   expect painted(line(pressure: 0.0)).is_empty()
 }
 
 test "a stroke that eases off to no pressure stops marking, and leaves its pool behind" {
   var brush = dipped()
-  _ = brush.play([:down(at(0.0, 0.0, 0)), :move(at(0.0, 0.0, 2000))])
+  _ = play(edit brush, [:down(at(0.0, 0.0, 0)), :move(at(0.0, 0.0, 2000))])
   _ = brush.apply(:move(at(0.0, 0.0, 2200, pressure: 0.0)))
-  expect brush.play(line(pressure: 0.0, start: 2200)[1..]).is_empty()
+  expect play(edit brush, line(pressure: 0.0, start: 2200)[1..]).is_empty()
 
   pressed_again = brush.apply(:move(at(400.0, 0.0, 3040)))
   expect not pressed_again.is_empty()
@@ -219,7 +161,7 @@ test "a stroke that eases off to no pressure stops marking, and leaves its pool 
 
 test "a long move at no pressure draws no hairline, even just after a release" {
   var brush = dipped()
-  released = brush.play([:down(at(0.0, 0.0, 0)), :move(at(0.0, 0.0, 8, 0.0))])
+  released = play(edit brush, [:down(at(0.0, 0.0, 0)), :move(at(0.0, 0.0, 8, 0.0))])
   expect brush.apply(:move(at(300.0, 0.0, 100, 0.0))).size == 0
 
   pressed_again = brush.apply(:move(at(310.0, 0.0, 150)))
@@ -257,18 +199,19 @@ test "moves at no pressure get no patches, then or later, whatever came before" 
 
 test "a hovering stylus leaves nothing, and the next stroke isn't joined to the last" {
   var brush = dipped()
-  _ = brush.play(line())
-  expect brush.play([each(Movement.lift, Movement.dip(5)), :move(at(600.0, 0.0, 900))]).is_empty()
-  patches = brush.play([:down(at(900.0, 0.0, 1000)), :move(at(920.0, 0.0, 1040))])
+  _ = play(edit brush, line())
+  expect play(edit brush, [each(Movement.lift, Movement.dip(5)), :move(at(600.0, 0.0, 900))])
+    .is_empty()
+  patches = play(edit brush, [:down(at(900.0, 0.0, 1000)), :move(at(920.0, 0.0, 1040))])
   expect not patches.is_empty() and patches.all(patch => patch.shape.from.x > 850.0)
 }
 
 test "a sample from the past is refused, and the stroke carries on as if it hadn't come" {
   movements = line()
   var brush = dipped()
-  first_half = brush.play(movements[..10])
+  first_half = play(edit brush, movements[..10])
   expect brush.apply(:move(at(5.0, 500.0, 3))) fails TimeWentBack {}
-  expect first_half + brush.play(movements[10..]) == painted(movements)
+  expect first_half + play(edit brush, movements[10..]) == painted(movements)
 }
 
 test "any movements give patches that can be drawn, and the ink adds up" (movements: [Movement]) {
@@ -284,15 +227,10 @@ test "any movements give patches that can be drawn, and the ink adds up" (moveme
 
 test "after a full dip, a stroke is the same whenever it's made" (earlier: [Movement], start: u32) {
   var brush = dipped()
-  for movement in earlier {
-    _ = brush.apply(movement) catch TimeWentBack(_) {}
-  }
-
+  play_history(edit brush, earlier)
   _ = brush.apply(:dip(full_dip))
-  expect brush.play(line(start: start)[..4]) == painted(line()[..4], brush.size)
+  expect play(edit brush, line(start: start)[..4]) == painted(line()[..4], brush.size)
 }
-
-type Movements = List<Movement> where it.size <= 8
 
 test "after a full dip, any movements give the same patches, whatever came before" (
   earlier: Movements,
@@ -300,10 +238,7 @@ test "after a full dip, any movements give the same patches, whatever came befor
   later: Movements,
 ) {
   var used = dipped(), fresh = dipped(size: size)
-  for movement in earlier + [Movement.resize(size), :dip(full_dip)] {
-    _ = used.apply(movement) catch TimeWentBack(_) {}
-  }
-
+  play_history(edit used, earlier + [Movement.resize(size), :dip(full_dip)])
   for movement in later + line()[..2] + line()[..2] {
     expected = fresh.apply(movement) catch TimeWentBack(_) { continue }
     expect used.apply(movement) == expected
@@ -317,14 +252,14 @@ test "ink stays near a straight move, of any length" (x: Coordinate, y: Coordina
   expect patches.all(patch => min(y, 0.0) - 50.0 < patch.shape.to.y < max(y, 0.0) + 50.0)
 }
 
-// A lifted brush whose bristles hold these loads.
-fn holding(loads: [Load]) -> Brush {
+// A lifted brush whose bristles hold these loads. Only this module's tests can make one.
+pub fn holding(loads: [Load]) -> Brush {
   var brush = dipped()
   for index, load in loads { _ = brush.ink.lay(index, 25_000 - load) }
   brush
 }
 
-fn with_one_wet(wet: Int, load: Load) -> Brush {
+pub fn with_one_wet(wet: Int, load: Load) -> Brush {
   holding(List.filled_by(bristle_count, index => if index == wet { load } else { 0 }))
 }
 
@@ -341,10 +276,10 @@ test "the one wet bristle marks at its own place in the bundle" {
 test "a brush paints what its bristles would each paint alone" (loads: [Load; 40]) {
   movements = line()[..5]
   var brush = holding(loads), count = 0
-  together = brush.play(movements)
+  together = play(edit brush, movements)
   for index, load in loads {
     var single = with_one_wet(index, load)
-    alone = single.play(movements)
+    alone = play(edit single, movements)
     expect alone.all(patch => together.has(patch))
     expect single.ink.left() == brush.ink.loads[index]
     count += alone.size
@@ -355,20 +290,18 @@ test "a brush paints what its bristles would each paint alone" (loads: [Load; 40
 
 test "a stroke depends on each bristle's ink, and not on how it came by it" (earlier: [Movement]) {
   var used = dipped(600_000)
-  for movement in earlier {
-    _ = used.apply(movement) catch TimeWentBack(_) {}
-  }
+  play_history(edit used, earlier)
 
   // The used brush may be in the middle of a stroke, and at a later time.
   var fresh = holding(used.ink.loads)
   _ = fresh.apply(:resize(used.size))
-  expect used.play(line()[..4]) == fresh.play(line()[..4])
+  expect play(edit used, line()[..4]) == play(edit fresh, line()[..4])
 }
 
 test "brushes with the same total give different strokes, if their bristles hold it differently" {
   var even = dipped(25_000), uneven = with_one_wet(0, 25_000)
   expect even.ink.left() == uneven.ink.left()
-  expect even.play(line()) != uneven.play(line())
+  expect play(edit even, line()) != play(edit uneven, line())
 }
 
 test "a wet stroke is about 50 pixels wide at full pressure" {
@@ -388,8 +321,8 @@ test "the lightest touch that marks is a pressure of 0.001" {
 
 test "a `down` during a stroke starts a new one, at any time, with no line between them" {
   var brush = dipped()
-  _ = brush.play(line(start: 5000))
-  patches = brush.play([:down(at(900.0, 0.0, 0)), :move(at(920.0, 0.0, 40))])
+  _ = play(edit brush, line(start: 5000))
+  patches = play(edit brush, [:down(at(900.0, 0.0, 0)), :move(at(920.0, 0.0, 40))])
   expect not patches.is_empty() and patches.all(patch => patch.shape.from.x > 850.0)
 }
 
@@ -439,9 +372,9 @@ test "a small brush streaks when it's fast, even with a light touch" {
 test "a small brush runs dry, having written with all the ink that it holds" {
   var brush = dipped(size: each(BrushSize.all))
   _ = brush.apply(:resize(:small))
-  for _ in 0..30 { _ = brush.play(line()) }
+  for _ in 0..30 { _ = play(edit brush, line()) }
   expect brush.ink.left() == 0 and brush.ink.laid == 100_000
-  expect brush.play(line()).is_empty()
+  expect play(edit brush, line()).is_empty()
 }
 
 test "a change of size and back leaves each bristle up to 2,500 units" (loads: [Load; 40]) {
@@ -456,39 +389,21 @@ test "a change of size and back leaves each bristle up to 2,500 units" (loads: [
 
 test "asking for the size that it has is just a lift" (earlier: [Movement], size: BrushSize) {
   var brush = dipped(size: size)
-  for movement in earlier + line()[..2] {
-    _ = brush.apply(movement) catch TimeWentBack(_) {}
-  }
-
+  play_history(edit brush, earlier + line()[..2])
   expect applied(brush, :resize(brush.size)) == applied(brush, :lift)
 }
 
 test "a small brush's stroke after a full dip owes nothing to its earlier ink" (loads: [Load; 40]) {
   long = line(ms_per_sample: 400) + [Movement.move(at(-400.0, 0.0, 20_000))]
   var brush = holding(loads)
-  patches = brush.play([Movement.resize(:small), :dip(100_000)] + long)
+  patches = play(edit brush, [Movement.resize(:small), :dip(100_000)] + long)
   expect patches == painted(long, :small) and ink_in(patches) == 100_000
-}
-
-// How opaque the patches make the paper at a point, from 0 to 1.
-fn darkness(patches: [Patch], point: Point) -> F64 {
-  var light = 1.0
-  for patch in patches {
-    shape = patch.shape
-    direction = (shape.to - shape.from).normalize_or_zero()
-    along = (point - shape.from).dot(direction).clamp(0.0, shape.length())
-    if (point - shape.from - direction * along).length() <= shape.width / 2.0 {
-      light *= 1.0 - F64(patch.shade()) / 255.0
-    }
-  }
-
-  1.0 - light
 }
 
 test "a firm stroke is solid black, and 13 to 20 pixels wide if small or about 48 if large" {
   (size, least, most) = each((BrushSize.small, 13, 20), (BrushSize.large, 47, 49))
   var brush = Brush()
-  patches = brush.play([
+  patches = play(edit brush, [
     :resize(size),
     :dip(full_dip),
     :down(at(50.0, 50.0, 0, 1.0)),
@@ -504,9 +419,11 @@ test "a firm stroke is solid black, and 13 to 20 pixels wide if small or about 4
   expect if size is :small { brush.ink.left() > 60_000 } else { brush.ink.laid == 190_101 }
 }
 
-// A rest at the origin from time 0, with a report every `gap` ms.
-fn resting(pressure: Pressure, ms: Time, gap: Int = 8) -> List<Movement> {
-  List.filled_by(ms / gap, index => Movement.move(at(0.0, 0.0, gap * (index + 1), pressure)))
+// A rest at the origin that lasts for `ms`, with a report every `gap` ms.
+fn resting(pressure: Pressure, ms: Time, gap: Int = 8, start: Time = 0) -> List<Movement> {
+  List.filled_by(ms / gap, index => {
+    Movement.move(at(0.0, 0.0, start + gap * (index + 1), pressure))
+  })
 }
 
 // The same moves, each up to half a pixel off in X and in Y.
@@ -530,8 +447,8 @@ test "a rest that's reported every 8 ms still pools" {
   var brush = dipped()
   dot = brush.apply(:down(at(0.0, 0.0, 0)))
   moves = resting(0.8, 2000)
-  early = brush.play(moves[..25])
-  late = brush.play(moves[25..])
+  early = play(edit brush, moves[..25])
+  late = play(edit brush, moves[25..])
   expect reach(dot) < reach(early) < reach(late)
   expect 47.0 <= 2.0 * reach(late) <= 55.0
   expect 65_000 <= brush.ink.laid <= 284_000
@@ -539,8 +456,8 @@ test "a rest that's reported every 8 ms still pools" {
 
 test "a long rest spreads at once when it's pressed harder" {
   var brush = dipped()
-  light = brush.play([Movement.down(at(0.0, 0.0, 0, 0.2))] + resting(0.2, 30_000))
-  pressed = brush.play(List.filled_by(10, index => Movement.move(at(0.0, 0.0, 30_008 + 8 * index))))
+  light = play(edit brush, [Movement.down(at(0.0, 0.0, 0, 0.2))] + resting(0.2, 30_000))
+  pressed = play(edit brush, resting(0.8, 80, start: 30_000))
   expect reach(light) < 12.0 and reach(pressed) > 20.0
 }
 
@@ -556,7 +473,7 @@ test "a rest whose pressure wavers takes few patches too" (seed: Int) {
 test "a flick streaks from its start, wherever in a rest it comes" {
   ms = each(2000, 2200, 2400, 2600)
   var brush = dipped()
-  _ = brush.play([Movement.down(at(0.0, 0.0, 0))] + resting(0.8, ms))
+  _ = play(edit brush, [Movement.down(at(0.0, 0.0, 0))] + resting(0.8, ms))
   flick = brush.apply(:move(at(400.0, 0.0, ms + 120)))
   expect streaks_at(flick, each(100.0, 200.0, 300.0)) >= 3
 }
@@ -595,7 +512,7 @@ test "any rest takes little more than it does as one move, however it's reported
 ) {
   end = 10_000 + each(some_ms, 60_000)
   var brush = dipped(size: size), moves = List<Movement>(), time = 10_000
-  _ = brush.play(arriving(pressure, ms_per_pixel))
+  _ = play(edit brush, arriving(pressure, ms_per_pixel))
   once = pool_in_one_move(brush, pressure, end)
   while time < end {
     report = reports[moves.size % reports.size]
@@ -603,7 +520,7 @@ test "any rest takes little more than it does as one move, however it's reported
     moves.push(:move(at(report.x, report.y, time, pressure)))
   }
 
-  often = brush.play(moves)
+  often = play(edit brush, moves)
   expect often.size <= 5_000
   expect ink_in(often) <= 2 * ink_in(once) + 2_000
 

@@ -1,4 +1,5 @@
 import ./helpers/hand { Nudge, at, nudged }
+import ./helpers/marks { distance_to_line }
 import ./stylus { Coordinate, mix }
 
 fn steps_through(samples: [Sample]) -> List<Step> {
@@ -20,12 +21,6 @@ test "a shaky line is steadied" {
 test "a tremor of half a pixel doesn't bend the long move after it" {
   steps = steps_through([at(0.0, 0.0, 0), at(0.3, 0.4, 20), at(400.0, 0.0, 820)])
   for step in steps { expect step.position.y.abs() < 0.5 }
-}
-
-fn distance_to_line(point: Point, from: Point, to: Point) -> F64 {
-  direction = (to - from).normalize_or_zero()
-  along = (point - from).dot(direction).clamp(0.0, (to - from).length())
-  (point - from - direction * along).length()
 }
 
 test "a turn swings no wider than the shorter of its two moves warrants" (nudges: [AnyNudge; 30]) {

@@ -1,8 +1,7 @@
+import ./helpers/brushes { Movements }
 import ./helpers/hand { at }
 
 fn Sheet.all_patches(self) -> List<Patch> { @paper.after(0, @paper.count()) }
-
-type Movements = List<Movement> where it.size <= 8
 
 test "a sheet draws as a brush alone does, and keeps each patch" (movements: Movements) {
   var sheet = Sheet("k"), brush = Brush(), drawn = List<Patch>()
