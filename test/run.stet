@@ -68,51 +68,49 @@ fn scribble(index: Int) -> Text {
   }
 }
 
+// A reply's patch lines, the ink that they hold, and the lines after them.
+data Reply { patches: Text = "", ink: Int = 0, ending: Text = "" }
+
+// Sends one line, and reads its whole reply.
+fn ask(edit connection: listener.Connection, command: Str) -> Reply {
+  connection.send("{command}\n")
+  var reply = Reply {}
+  loop {
+    line = connection.read_line(100).utf8_lossy()
+    words = line.words().list()
+    if words is ["patch", _, _, _, _, _, _, units] {
+      reply.patches.add("{line}\n")
+      reply.ink += whole(units)
+    } else {
+      reply.ending.add("{line}\n")
+      if words is ["ink" | "error", ..] { return reply }
+    }
+  }
+}
+
 // Sends the commands from a new tablet, checks the account after each, and returns the patches.
 fn draw(port: net.Port, commands: [Text]) -> Text {
   socket = net.connect("127.0.0.1", port)
   var connection = listener.wrap_outgoing(socket.id(), 60s)
   var patches = "", on_paper = 0
   for command in commands {
-    connection.send("{command}\n")
-    loop {
-      line = connection.read_line(100).utf8_lossy()
-      match line.words().list() {
-        ["patch", _, _, _, _, _, _, units] => {
-          on_paper += whole(units)
-          patches.add("{line}\n")
-        }
-        ["ink", dipped, laid, left] => {
-          if whole(laid) != on_paper or on_paper + whole(left) != whole(dipped) {
-            panic("the ink doesn't add up")
-          }
-
-          break
-        }
-        else => panic("unexpected reply")
-      }
+    reply = ask(edit connection, command)
+    patches.add(reply.patches)
+    on_paper += reply.ink
+    ["ink", dipped, laid, left] = reply.ending.words().list() else panic("unexpected reply")
+    if whole(laid) != on_paper or on_paper + whole(left) != whole(dipped) {
+      panic("the ink doesn't add up")
     }
   }
 
   patches
 }
 
-// Sends one line, and returns the reply's patches and its other lines.
-fn ask(edit connection: listener.Connection, command: Str) -> (Text, Text) {
-  connection.send("{command}\n")
-  var patches = "", ending = ""
-  loop {
-    line = connection.read_line(100).utf8_lossy()
-    if line.starts_with("patch ") { patches.add("{line}\n") } else { ending.add("{line}\n") }
-    if line.starts_with("ink ") or line.starts_with("error ") { return (patches, ending) }
-  }
-}
-
 // Fills a new sheet, and checks that it shows just what was drawn.
 fn fill_sheet(port: net.Port, stalled_screens: Size = 0) {
   socket = net.connect("127.0.0.1", port)
   var connection = listener.wrap_outgoing(socket.id(), 30s), drawn = ""
-  started = ask(edit connection, "new k").1
+  started = ask(edit connection, "new k").ending
   number = started.words().get(1) else panic("unexpected reply")
   screens = List.filled_by(stalled_screens, _ => net.connect("127.0.0.1", port))
   for _ in 0..20 {
@@ -120,28 +118,30 @@ fn fill_sheet(port: net.Port, stalled_screens: Size = 0) {
     for screen in screens { _ = Net.write(screen.id(), "show {number} 0\n".repeat(10)) }
 
     round = ["dip", "down 0 0 0.1 0", "move 1100 0 0.1 3000"]
-    patches = round.map(command => ask(edit connection, command).0).join("")
+    patches = round.map(command => ask(edit connection, command).patches).join("")
     if patches.count("patch") != 10_280 { panic("a round wasn't answered in full") }
     drawn.add(patches)
   }
 
-  if ask(edit connection, "brush large").1 != "ink 2752123 1844340 907783\n" {
+  if ask(edit connection, "brush large").ending != "ink 2752123 1844340 907783\n" {
     panic("a full sheet's brush can't be given a size")
   }
 
   for command in ["move 0 0 0.1 0", "down 0 0 0.1 0"] {
-    if ask(edit connection, command).1 != "error sheet_full\n" { panic("the sheet isn't full") }
+    if ask(edit connection, command).ending != "error sheet_full\n" {
+      panic("the sheet isn't full")
+    }
   }
 
-  lifted = ask(edit connection, "lift").1
-  ink = ask(edit connection, "dip").1
+  lifted = ask(edit connection, "lift").ending
+  ink = ask(edit connection, "dip").ending
   if not lifted.starts_with("ink") or not ink.ends_with(" 1000000\n") {
     panic("a full sheet's brush can't be lifted and dipped")
   }
 
   var shown = ""
   for from in 0..205_600 by 10_240 {
-    (patches, ending) = ask(edit connection, "show {number} {from}")
+    Reply { patches, ending, .. } = ask(edit connection, "show {number} {from}")
     if patches.count("patch") != min(10_240, 205_600 - from) { panic("too many or few are shown") }
     if ending != "sheet {number} 205600\n{ink}" { panic("unexpected reply") }
     shown.add(patches)
