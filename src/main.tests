@@ -4,17 +4,16 @@ import sha256
 import server/scenarios { checkpoint, close, send_sigterm, wait, write_bytes }
 import ./brush { Brush, Movement }
 import ./helpers/hand { Nudge, at, nudged }
+import ./helpers/tablets {
+  first_ink, first_stroke, is_reply, large_ink, listing, patches_in, send, small_ink, stroke_end,
+  stroke_start,
+}
 import ./protocol
 import ./size { BrushSize }
 import ./stylus { Sample }
 
-fn with_server(scenario: fn()) {
+pub fn with_server(scenario: fn()) {
   scenarios.run(main, settings: ["--listen", "127.0.0.1:8090"], scenario)
-}
-
-// Sends text on the named connection, which stays open, and returns what arrives within a second.
-fn send(connection: Str, text: Str) -> Text {
-  write_bytes(connection, text, 1s).bytes().utf8_lossy()
 }
 
 test "each tablet dips its own brush" with scenarios {
@@ -24,9 +23,6 @@ test "each tablet dips its own brush" with scenarios {
     expect send("a", "dip 0\n") == "ink 500 0 500\n"
   })
 }
-
-const stroke_start = "dip\ndown 10 10 0.3 0\nmove 16 11 0.6 20\n"
-const stroke_end = "move 18 19 0.2 40\nlift\n"
 
 test "the ink in the patches that were sent, plus what's left, is what was dipped" with scenarios {
   with_server(() => {
@@ -266,15 +262,6 @@ test "no later lines, pauses or other tablets change what any session was sent" 
   })
 }
 
-const first_stroke = "dip\ndown 0 0 0.5 0\nmove 100 0 0.5 200\n"
-const first_ink = "ink 1000000 37170 962830\n"
-
-// Whether the reply is this many patches, and then just this ending.
-fn is_reply(reply: Str, patch_count: Int, ending: Str) -> Bool {
-  lines = (reply.strip_suffix(ending) else return false).lines()
-  lines.size == patch_count and lines.all(line => line.starts_with("patch "))
-}
-
 test "movements on a new sheet get the very patches that they get without one" with scenarios {
   with_server(() => {
     expect send("a", "sheets\n") == "sheets\n"
@@ -296,10 +283,6 @@ test "a new sheet's brush is dry and lifted, whatever the tablet had before" wit
       expect send("a", "move 0 0 1 0\n") == "ink 0 0 0\n"
     }
   })
-}
-
-fn patches_in(reply: Str) -> Text {
-  reply.lines().filter(line => line.starts_with("patch ")).map(line => "{line}\n").join("")
 }
 
 test "a screen is shown the patches as they were sent, and keeps its own brush" with scenarios {
@@ -427,10 +410,6 @@ test "of tablets that resume at once, one keeps the sheet, and no mark is lost" 
     expect lifts.count(reply => reply == "error sheet_taken\n") == 2
     expect lifts.count(reply => reply.starts_with("ink")) == 1
   })
-}
-
-fn listing(numbers: [Int]) -> Text {
-  "sheets" + numbers.map(number => " {number}").join("") + "\n"
 }
 
 fn from_to(first: Int, last: Int) -> List<Int> {
@@ -657,9 +636,7 @@ fn varied_line(index: Int) -> Text {
 
 test "a large brush gives the very bytes that it gave when there was one size" with scenarios {
   with_server(() => {
-    var replies = sha256.Sha256()
-    for index in 0..120 { replies.add(send("a", varied_line(index))) }
-    expect codec.hex(replies.digest())
+    expect digest_of(List.filled_by(120, index => varied_line(index)))
       == "f9a39eab4921f4a780c1cad0a576e0cec66f4dda3aabd89904e637b86412aec9"
   })
 }
@@ -691,9 +668,6 @@ test "a large brush's firm strokes, in long moves, keep their very bytes" with s
       == "51b86867725bf60fea8d9912be0e83ec705c36599410aa21fd87bdc1d9ee5c68"
   })
 }
-
-const small_ink = "ink 100000 0 100000\n"
-const large_ink = "ink 1000000 0 1000000\n"
 
 test "a dip fills a brush to what its size holds" with scenarios {
   with_server(() => {
