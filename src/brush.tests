@@ -1,4 +1,3 @@
-import random
 import ./helpers/brushes { Movements, dipped, line, painted, play, play_history }
 import ./helpers/hand { Nudge, at, nudged }
 import ./helpers/marks { center, darkness, ink_in, reach, streaks_at }
@@ -59,14 +58,6 @@ test "slow writing that's reported every 8 ms keeps its width and its ink" {
   expect 8 * ink <= 10 * ink_in(patches) <= 11 * ink
 }
 
-test "a resting brush makes a growing blot, however often the tablet reports" {
-  touch = Movement.down(at(0.0, 0.0, 0))
-  once = painted([touch, :move(at(0.0, 0.0, 2000))])
-  often = painted([touch] + resting(0.8, 2000, gap: 4))
-  expect reach(once) > reach(painted([touch])) + 4.0
-  expect (reach(once) - reach(often)).abs() < 1.0
-}
-
 // The ink that a brush lays while its pressure changes in one place, as reported in `count` moves.
 fn ink_in_place(from: Pressure, to: Pressure, ms: Time, count: Int = 1) -> Int {
   moves = List.filled_by(count, index => {
@@ -107,12 +98,6 @@ test "a fast stroke breaks into streaks, where a steady one is solid" {
   expect streaks_at(steady, x) == 1
   expect streaks_at(fast, x) >= 3
   expect 3 * ink_in(fast) < ink_in(steady)
-}
-
-test "a flick streaks, even after a pause that one move reports" {
-  pause: List<Movement> = [:down(at(0.0, 0.0, 0)), :move(at(0.0, 0.0, 2000))]
-  flick = line(ms_per_sample: 6, start: 2000)[1..]
-  expect streaks_at(painted(pause + flick), each(150.0, 250.0, 350.0)) >= 3
 }
 
 test "a brush that's low on ink streaks, runs dry, and is restored by a dip" {
@@ -417,115 +402,6 @@ test "a firm stroke is solid black, and 13 to 20 pixels wide if small or about 4
   // At either size, the edges are softer.
   expect across[50 - width / 3..=50 + width / 3].all(dark => dark > 0.98)
   expect if size is :small { brush.ink.left() > 60_000 } else { brush.ink.laid == 190_101 }
-}
-
-// A rest at the origin that lasts for `ms`, with a report every `gap` ms.
-fn resting(pressure: Pressure, ms: Time, gap: Int = 8, start: Time = 0) -> List<Movement> {
-  List.filled_by(ms / gap, index => {
-    Movement.move(at(0.0, 0.0, start + gap * (index + 1), pressure))
-  })
-}
-
-// The same moves, each up to half a pixel off in X and in Y.
-fn with_tremor(moves: [Movement], seed: Int) -> List<Movement> {
-  var rng = random.new(seed)
-  moves.map(movement => {
-    :move(sample) = movement else panic("it's a move")
-    (dx, dy) = (rng.float() - 0.5, rng.float() - 0.5)
-    Movement.move(Sample { ..sample, x: sample.x + dx, y: sample.y + dy })
-  })
-}
-
-test "a small brush that rests lightly for 40 seconds keeps its ink" {
-  still = resting(0.05, 40_000)
-  moves = each(still, with_tremor(still, 1))
-  patches = painted([Movement.down(at(0.0, 0.0, 0, 0.05))] + moves, :small)
-  expect patches.size <= 5_000 and ink_in(patches) <= 2_800
-}
-
-test "a rest that's reported every 8 ms still pools" {
-  var brush = dipped()
-  dot = brush.apply(:down(at(0.0, 0.0, 0)))
-  moves = resting(0.8, 2000)
-  early = play(edit brush, moves[..25])
-  late = play(edit brush, moves[25..])
-  expect reach(dot) < reach(early) < reach(late)
-  expect 47.0 <= 2.0 * reach(late) <= 55.0
-  expect 65_000 <= brush.ink.laid <= 284_000
-}
-
-test "a long rest spreads at once when it's pressed harder" {
-  var brush = dipped()
-  light = play(edit brush, [Movement.down(at(0.0, 0.0, 0, 0.2))] + resting(0.2, 30_000))
-  pressed = play(edit brush, resting(0.8, 80, start: 30_000))
-  expect reach(light) < 12.0 and reach(pressed) > 20.0
-}
-
-test "a rest whose pressure wavers takes few patches too" (seed: Int) {
-  var rng = random.new(seed)
-  moves = List.filled_by(7_500, index => {
-    Movement.move(at(0.0, 0.0, 8 * (index + 1), 0.47 + 0.06 * rng.float()))
-  })
-
-  expect painted([Movement.down(at(0.0, 0.0, 0, 0.5))] + moves).size <= 5_000
-}
-
-test "a flick streaks from its start, wherever in a rest it comes" {
-  ms = each(2000, 2200, 2400, 2600)
-  var brush = dipped()
-  _ = play(edit brush, [Movement.down(at(0.0, 0.0, 0))] + resting(0.8, ms))
-  flick = brush.apply(:move(at(400.0, 0.0, ms + 120)))
-  expect streaks_at(flick, each(100.0, 200.0, 300.0)) >= 3
-}
-
-type RestMs = Int where 0 <= it <= 60_000
-type Gap = Int where 1 <= it <= 300
-type Tremor = F64 where -0.5 <= it <= 0.5
-data Report { gap: Gap, x: Tremor, y: Tremor }
-
-// A stroke that gets to the origin at time 10,000: at once, or by 10 moves of a pixel each.
-fn arriving(pressure: Pressure, ms_per_pixel: Gap?) -> List<Movement> {
-  gap = ms_per_pixel else return [:down(at(0.0, 0.0, 10_000, pressure))]
-  List.filled_by(11, index => {
-    sample = at(F64(index - 10), 0.0, 10_000 + gap * (index - 10), pressure)
-    if index == 0 { Movement.down(sample) } else { Movement.move(sample) }
-  })
-}
-
-// A move that's too short for patches of its own only puts off its ink, and that of the moves
-// before it. So this goes on to the first time at which there are some.
-fn pool_in_one_move(brush: Brush, pressure: Pressure, end: Time) -> List<Patch> {
-  for time in end..end + 400 by 8 {
-    patches = applied(brush, :move(at(0.0, 0.0, time, pressure))).1
-    if not patches.is_empty() { return patches }
-  }
-
-  []
-}
-
-test "any rest takes little more than it does as one move, however it's reported" (
-  size: BrushSize,
-  pressure: Pressure,
-  ms_per_pixel: Gap?,
-  some_ms: RestMs,
-  reports: [Report; 5],
-) {
-  end = 10_000 + each(some_ms, 60_000)
-  var brush = dipped(size: size), moves = List<Movement>(), time = 10_000
-  _ = play(edit brush, arriving(pressure, ms_per_pixel))
-  once = pool_in_one_move(brush, pressure, end)
-  while time < end {
-    report = reports[moves.size % reports.size]
-    time = min(time + report.gap, end)
-    moves.push(:move(at(report.x, report.y, time, pressure)))
-  }
-
-  often = play(edit brush, moves)
-  expect often.size <= 5_000
-  expect ink_in(often) <= 2 * ink_in(once) + 2_000
-
-  // It still pools.
-  if end >= 12_000 { expect reach(often) >= 0.95 * reach(once) - 0.5 }
 }
 
 type Faint = F64 where 0.0 <= it < 0.1

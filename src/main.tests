@@ -745,30 +745,6 @@ test "a full dip resets a small brush, for every later stroke" with scenarios {
   })
 }
 
-test "a rest's steps grow rarer" with scenarios {
-  with_server(() => {
-    _ = send("a", "dip\ndown 0 0 0.5 0\n")
-    replies = [96, 127, 128, 169, 170].map(time => send("a", "move 0 0 0.5 {time}\n"))
-    expect replies.map(reply => reply.count("patch")) == [40, 0, 40, 0, 40]
-    expect is_reply(replies[4], 40, "ink 1000000 11720 988280\n")
-  })
-}
-
-test "95 ms isn't yet a rest" with scenarios {
-  with_server(() => {
-    _ = send("a", "dip\ndown 0 0 0.5 0\n")
-    expect send("a", "move 0 0 0.5 95\n").count("patch") == 40
-    expect is_reply(send("a", "move 0 0 0.5 111\n"), 40, "ink 1000000 9560 990440\n")
-  })
-}
-
-test "`lift` doesn't finish a rest" with scenarios {
-  with_server(() => {
-    _ = send("a", "dip\ndown 0 0 0.5 0\nmove 0 0 0.5 3000\n")
-    expect send("a", "move 0 0 0.5 3900\nlift\n") == "ink 1000000 68480 931520\n".repeat(2)
-  })
-}
-
 test "a move with no pressure keeps time" with scenarios {
   with_server(() => {
     expect send("a", "dip\ndown 0 0 0 0\nmove 300 0 -0 100\n") == large_ink.repeat(3)

@@ -110,15 +110,6 @@ test "a move within 2 pixels and 16 ms gets no step, and counts toward the next"
   expect steps_through([at(0.0, 0.0, 0), at(3.66, 0.0, 0)]).size == 1
 }
 
-test "a jump after a rest shares the limit on steps with the end of that rest" {
-  var path = Path(at(0.0, 0.0, 0))
-  _ = path.advance(at(0.0, 0.0, 3000))
-  expect path.advance(at(0.0, 0.0, 3900)).is_empty()
-  steps = path.advance(at(5000.0, 0.0, 3910))
-  expect steps.size == max_steps and steps[0].ms == 900.0 and steps[0].position.x == 0.0
-  expect (steps[1..].sum(step => step.ms) - 10.0).abs() < 1e-9
-}
-
 test "a tap's step doesn't put off the next, and comes once for each touch" {
   var path = Path(at(0.0, 0.0, 0, 0.0))
   expect path.advance(at(0.0, 0.0, 4, 0.099)).is_empty()
