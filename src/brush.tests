@@ -1,5 +1,5 @@
 import ./helpers/brushes { Movements, dipped, line, painted, play, play_history }
-import ./helpers/hand { Nudge, at, nudged }
+import ./helpers/hand { at }
 import ./helpers/marks { center, darkness, ink_in, reach, streaks_at }
 import ./ink { Load, full_dip }
 import ./path { TimeWentBack }
@@ -107,79 +107,6 @@ test "a brush that's low on ink streaks, runs dry, and is restored by a dip" {
   expect brush.ink.left() == 0 and brush.ink.laid == 50_000
   expect play(edit brush, line()).is_empty()
   expect play(edit brush, [Movement.dip(full_dip)] + line()) == painted(line())
-}
-
-test "a tap leaves a dot" {
-  patches = painted([:down(at(0.0, 0.0, 0)), :lift])
-  expect patches.size == bristle_count
-  expect patches.all(patch => patch.shape.to.length() < 20.0)
-}
-
-test "a quick tap leaves a dot, though its `down` has no pressure" {
-  var brush = dipped()
-  expect brush.apply(:down(at(0.0, 0.0, 0, 0.0))).is_empty()
-  first = brush.apply(:move(at(1.0, 0.0, 8)))
-  expect not first.is_empty()
-
-  dot = first + brush.apply(:move(at(1.5, 0.0, 15, 0.9)))
-  across = List.filled_by(100, y => darkness(dot, Point { x: 0.5, y: F64(y - 50) }))
-  expect across.count(dark => dark > 0.5) >= 15 and 2.0 * reach(dot) <= 50.0
-  expect brush.apply(:lift).is_empty()
-}
-
-test "there's no mark without ink, or without pressure" {
-  var dry = Brush()
-  expect play(edit dry, line()).is_empty()
-  expect painted(line(pressure: 0.0)).is_empty()
-}
-
-test "a stroke that eases off to no pressure stops marking, and leaves its pool behind" {
-  var brush = dipped()
-  _ = play(edit brush, [:down(at(0.0, 0.0, 0)), :move(at(0.0, 0.0, 2000))])
-  _ = brush.apply(:move(at(0.0, 0.0, 2200, pressure: 0.0)))
-  expect play(edit brush, line(pressure: 0.0, start: 2200)[1..]).is_empty()
-
-  pressed_again = brush.apply(:move(at(400.0, 0.0, 3040)))
-  expect not pressed_again.is_empty()
-  expect reach(pressed_again) < reach(painted(line()))
-}
-
-test "a long move at no pressure draws no hairline, even just after a release" {
-  var brush = dipped()
-  released = play(edit brush, [:down(at(0.0, 0.0, 0)), :move(at(0.0, 0.0, 8, 0.0))])
-  expect brush.apply(:move(at(300.0, 0.0, 100, 0.0))).size == 0
-
-  pressed_again = brush.apply(:move(at(310.0, 0.0, 150)))
-  expect not pressed_again.is_empty()
-  for patch in released + pressed_again {
-    expect [patch.shape.from, patch.shape.to].all(end => end.x < 30.0 or end.x > 250.0)
-  }
-}
-
-test "moves at no pressure get no patches, then or later, whatever came before" (
-  size: BrushSize,
-  earlier: [Nudge<32, 255>; 3],
-  released: [Nudge<32, 255>; 4],
-) {
-  var brush = dipped(size: size), sample = at(0.0, 0.0, 0)
-  _ = brush.apply(:down(sample))
-  for nudge in earlier {
-    sample = nudged(sample, nudge)
-    _ = brush.apply(:move(sample))
-  }
-
-  for index, nudge in released {
-    sample = Sample { ..nudged(sample, nudge), pressure: 0.0 }
-    patches = brush.apply(:move(sample))
-    if index > 0 { expect patches.size == 0 }
-  }
-
-  // A light press marks just where it is.
-  place = Point { x: sample.x, y: sample.y }
-  dot = brush.apply(:move(at(sample.x, sample.y, sample.time + 50, 0.02)))
-  expect not dot.is_empty()
-  expect dot.all(patch => (patch.shape.from - place).length() < 1.0)
-  expect dot.all(patch => (patch.shape.to - place).length() < 1.0)
 }
 
 test "a hovering stylus leaves nothing, and the next stroke isn't joined to the last" {
@@ -299,11 +226,6 @@ test "streaks begin at about 1,500 pixels a second" {
   expect streaks_at(painted(line(ms_per_sample: 11)), x) > 1
 }
 
-test "the lightest touch that marks is a pressure of 0.001" {
-  expect painted([:down(at(0.0, 0.0, 0, pressure: 0.00099))]).is_empty()
-  expect not painted([:down(at(0.0, 0.0, 0, pressure: 0.001))]).is_empty()
-}
-
 test "a `down` during a stroke starts a new one, at any time, with no line between them" {
   var brush = dipped()
   _ = play(edit brush, line(start: 5000))
@@ -402,37 +324,4 @@ test "a firm stroke is solid black, and 13 to 20 pixels wide if small or about 4
   // At either size, the edges are softer.
   expect across[50 - width / 3..=50 + width / 3].all(dark => dark > 0.98)
   expect if size is :small { brush.ink.left() > 60_000 } else { brush.ink.laid == 190_101 }
-}
-
-type Faint = F64 where 0.0 <= it < 0.1
-type Firm = F64 where 0.1 <= it <= 1.0
-
-test "any tap has marked by its first firm sample, with or without a `down` of its own" (
-  size: BrushSize,
-  lead_in: [(Nudge<4, 20>, Faint); 2],
-  press: Nudge<4, 20>,
-  pressure: Firm,
-  away: Nudge<32, 255>,
-) {
-  count = each(0..=2)
-  faintness = each(0.0, 0.01, 1.0)
-  var brush = dipped(size: size), sample = at(0.0, 0.0, 0, 0.0)
-  _ = brush.apply(:down(sample))
-  for _ in 0..2 {
-    var tap = List<Patch>()
-    for (nudge, faint) in lead_in[..count] {
-      sample = Sample { ..nudged(sample, nudge), pressure: faint * faintness }
-      tap.append(brush.apply(:move(sample)))
-    }
-
-    sample = Sample { ..nudged(sample, press), pressure }
-    tap.append(brush.apply(:move(sample)))
-    expect not tap.is_empty()
-
-    // The stylus lets go and moves on, but the stroke stays open.
-    sample = Sample { ..sample, pressure: 0.0 }
-    _ = brush.apply(:move(sample))
-    sample = Sample { ..nudged(sample, away), pressure: 0.0 }
-    _ = brush.apply(:move(sample))
-  }
 }

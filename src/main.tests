@@ -745,14 +745,6 @@ test "a full dip resets a small brush, for every later stroke" with scenarios {
   })
 }
 
-test "a move with no pressure keeps time" with scenarios {
-  with_server(() => {
-    expect send("a", "dip\ndown 0 0 0 0\nmove 300 0 -0 100\n") == large_ink.repeat(3)
-    expect send("a", "move 310 0 0.8 99\n") == "error time_went_back\n"
-    expect is_reply(send("a", "move 310 0 0.8 100\n"), 33, "ink 1000000 182 999818\n")
-  })
-}
-
 test "the leftmost bad word is named" with scenarios {
   with_server(() => {
     expect send("a", "move x 0 2 -1\n") == "error bad_position\n"

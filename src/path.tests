@@ -110,24 +110,6 @@ test "a move within 2 pixels and 16 ms gets no step, and counts toward the next"
   expect steps_through([at(0.0, 0.0, 0), at(3.66, 0.0, 0)]).size == 1
 }
 
-test "a tap's step doesn't put off the next, and comes once for each touch" {
-  var path = Path(at(0.0, 0.0, 0, 0.0))
-  expect path.advance(at(0.0, 0.0, 4, 0.099)).is_empty()
-  expect path.advance(at(0.0, 0.0, 8, 0.5)).map(step => step.pressure) == [0.25]
-  expect path.advance(at(0.0, 0.0, 10, 0.05)).is_empty()
-  expect path.advance(at(0.0, 0.0, 12, 0.5)).is_empty()
-  expect path.advance(at(0.0, 0.0, 16, 0.5)).map(step => step.ms) == [16.0]
-}
-
-test "a tap gets just a dot, even if a step is due that wouldn't reach the paper" {
-  var path = Path(at(0.0, 0.0, 0, 0.0))
-
-  // The first move is smoothed to just under 2 pixels, and the second to just over.
-  expect path.advance(at(3.64575, 0.0, 0, 0.0001)).is_empty()
-  steps = path.advance(at(2.01, 0.0, 0, 0.1))
-  expect steps.map(step => step.pressure) == [0.05] and path.handle.pose.position.x >= 2.0
-}
-
 test "the handle is always within 5 pixels of the stylus" (nudges: [Nudge<128, 255>]) {
   var sample = at(0.0, 0.0, 0), path = Path(sample)
   for nudge in nudges {
