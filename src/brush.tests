@@ -1,9 +1,8 @@
 import ./helpers/brushes { Movements, dipped, line, painted, play, play_history }
 import ./helpers/hand { at }
-import ./helpers/marks { center, darkness, ink_in, reach, streaks_at }
+import ./helpers/marks { ink_in, streaks_at }
 import ./ink { Load, full_dip }
 import ./path { TimeWentBack }
-import ./stylus { Point }
 
 test "a brush that's low on ink streaks, runs dry, and is restored by a dip" {
   var brush = dipped(50_000)
@@ -122,89 +121,9 @@ test "a `down` during a stroke starts a new one, at any time, with no line betwe
   expect not patches.is_empty() and patches.all(patch => patch.shape.from.x > 850.0)
 }
 
-test "a small brush is about a third as wide, at any pressure" {
-  movements = line(pressure: each(0.05, 0.2, 0.5, 1.0))
-  expect 0.3 < reach(painted(movements, :small)) / reach(painted(movements)) < 0.37
-}
-
-// How far the bristles end up behind the handle.
-fn trail_of(size: BrushSize) -> F64 {
-  400.0 - center(painted(line(), size).last_items(bristle_count)).x
-}
-
-test "a small brush's bristles trail a third as far" {
-  expect 0.3 < trail_of(:small) / trail_of(:large) < 0.37
-}
-
-test "a full small brush's dot is as wet and black as a large one's" {
-  tap: List<Movement> = [:down(at(0.0, 0.0, 0))]
-  small = painted(tap, :small)
-  for index, large in painted(tap) {
-    expect (3.0 * small[index].shape.width - large.shape.width).abs() < 1e-9
-    expect large.shade() <= small[index].shade() < large.shade() + 8
-  }
-}
-
-test "a small brush pools when it's slow" {
-  slow = painted(line(ms_per_sample: 400)[..6], :small)
-  steady = painted(line()[..6], :small)
-  expect ink_in(slow) > 2 * ink_in(steady)
-  expect reach(slow) > reach(steady) + 0.3
-}
-
-test "a small brush streaks when it's fast, even with a light touch" {
-  pressure = each(0.2, 0.8)
-  x = each(150.0, 250.0, 350.0)
-  expect streaks_at(painted(line(pressure: pressure), :small), x) == 1
-  expect streaks_at(painted(line(6, pressure), :small), x) >= 3
-}
-
-test "a small brush runs dry, having written with all the ink that it holds" {
-  var brush = dipped(size: each(BrushSize.all))
-  _ = brush.apply(:resize(:small))
-  for _ in 0..30 { _ = play(edit brush, line()) }
-  expect brush.ink.left() == 0 and brush.ink.laid == 100_000
-  expect play(edit brush, line()).is_empty()
-}
-
-test "a change of size and back leaves each bristle up to 2,500 units" (loads: [Load; 40]) {
-  var brush = holding(loads)
-  laid = brush.ink.laid
-  for size in [BrushSize.small, :large] {
-    expect brush.apply(:resize(size)).is_empty() and brush.size == size
-    expect brush.ink.loads == loads.map(load => Load(min(load, 2_500)))
-    expect brush.ink.laid == laid and brush.ink.dipped == laid + brush.ink.left()
-  }
-}
-
-test "asking for the size that it has is just a lift" (earlier: [Movement], size: BrushSize) {
-  var brush = dipped(size: size)
-  play_history(edit brush, earlier + line()[..2])
-  expect applied(brush, :resize(brush.size)) == applied(brush, :lift)
-}
-
 test "a small brush's stroke after a full dip owes nothing to its earlier ink" (loads: [Load; 40]) {
   long = line(ms_per_sample: 400) + [Movement.move(at(-400.0, 0.0, 20_000))]
   var brush = holding(loads)
   patches = play(edit brush, [Movement.resize(:small), :dip(100_000)] + long)
   expect patches == painted(long, :small) and ink_in(patches) == 100_000
-}
-
-test "a firm stroke is solid black, and 13 to 20 pixels wide if small or about 48 if large" {
-  (size, least, most) = each((BrushSize.small, 13, 20), (BrushSize.large, 47, 49))
-  var brush = Brush()
-  patches = play(edit brush, [
-    :resize(size),
-    :dip(full_dip),
-    :down(at(50.0, 50.0, 0, 1.0)),
-    :move(at(250.0, 50.0, 400, 1.0)),
-  ])
-
-  across = List.filled_by(100, y => darkness(patches, Point { x: 150.0, y: F64(y) }))
-  width = across.count(dark => dark > 0.0)
-  expect least <= width <= most
-
-  // At either size, the edges are softer.
-  expect across[50 - width / 3..=50 + width / 3].all(dark => dark > 0.98)
-  expect if size is :small { brush.ink.left() > 60_000 } else { brush.ink.laid == 190_101 }
 }

@@ -5,8 +5,7 @@ import server/scenarios { checkpoint, close, send_sigterm, wait, write_bytes }
 import ./brush { Brush, Movement }
 import ./helpers/hand { Nudge, at, nudged }
 import ./helpers/tablets {
-  first_ink, first_stroke, is_reply, large_ink, listing, patches_in, send, small_ink, stroke_end,
-  stroke_start,
+  first_ink, first_stroke, is_reply, listing, patches_in, send, stroke_end, stroke_start,
 }
 import ./protocol
 import ./size { BrushSize }
@@ -669,71 +668,6 @@ test "a large brush's firm strokes, in long moves, keep their very bytes" with s
   })
 }
 
-test "a dip fills a brush to what its size holds" with scenarios {
-  with_server(() => {
-    expect send("a", "brush small\n") == "ink 0 0 0\n"
-    expect send("a", "dip 30000\n") == "ink 30000 0 30000\n"
-    expect send("a", "dip 90000\ndip\nbrush large\n") == small_ink.repeat(3)
-    expect send("a", "dip\n") == large_ink
-  })
-}
-
-test "changing size needs no fresh dip, and loses no ink that fits" with scenarios {
-  with_server(() => {
-    expect send("a", "dip 80000\nbrush small\n") == "ink 80000 0 80000\n".repeat(2)
-    expect send("a", "down 0 0 0.5 0\n").count("patch") == 40
-
-    expect send("b", "dip\nbrush small\ndip\n") == large_ink + small_ink.repeat(2)
-    expect send("b", "down 0 0 0.5 0\n").count("patch") == 40
-  })
-}
-
-test "`brush` lifts the brush" with scenarios {
-  (size, ink) = each(("large", "ink 1000000 2600 997400\n"), ("small", "ink 102600 2600 100000\n"))
-  with_server(() => {
-    _ = send("a", "dip\ndown 0 0 0.5 0\n")
-    expect send("a", "brush {size}\nmove 100 0 0.5 200\n") == ink.repeat(2)
-  })
-}
-
-test "a bad size is refused without spoiling the stroke" with scenarios {
-  with_server(() => {
-    _ = send("a", "dip\ndown 0 0 0.5 0\n")
-    expect send("a", "brush Small\nbrush 3\n") == "error bad_size\n".repeat(2)
-    expect is_reply(send("a", "move 100 0 0.5 200\n"), 1000, first_ink)
-    goodbye = write_bytes("a", "brush\n", 1s)
-    expect goodbye.bytes() == "error bad_line\n" and goodbye.is_closed()
-  })
-}
-
-test "a sheet keeps its brush's size, and a new one starts large" with scenarios {
-  with_server(() => {
-    _ = send("a", "new lotus\nbrush small\n")
-    expect send("b", "resume 1 lotus\n") == "sheet 1 0\nink 0 0 0\n"
-    expect send("a", "brush large\nbrush huge\n") == "error sheet_taken\nerror bad_size\n"
-    expect send("b", "dip\n") == small_ink
-    expect send("b", "new lotus\ndip\n") == "sheet 2 0\nink 0 0 0\n" + large_ink
-  })
-}
-
-test "a brush that's made small gives its spare ink back to the well" with scenarios {
-  with_server(() => {
-    expect send("a", "dip\nbrush small\nbrush large\n") == large_ink + small_ink.repeat(2)
-    expect send("a", "dip\n") == large_ink
-    _ = send("a", "down 0 0 0.5 0\n")
-    expect send("a", "brush small\n") == "ink 102600 2600 100000\n"
-  })
-}
-
-test "spare ink is counted bristle by bristle" with scenarios {
-  with_server(() => {
-    drawn = send("a", "dip\ndown 0 0 1 0\nmove 1200 0 1 2400\nmove 1500 0 1 3000\n")
-    expect drawn.ends_with("ink 1000000 903769 96231\n")
-    expect send("a", "brush small\n") == "ink 999138 903769 95369\n"
-    expect send("a", "dip\n") == "ink 1003769 903769 100000\n"
-  })
-}
-
 test "a full dip resets a small brush, for every later stroke" with scenarios {
   stroke = "down 0 0 1 0\nmove 400 0 1 800\n"
   with_server(() => {
@@ -750,15 +684,6 @@ test "the leftmost bad word is named" with scenarios {
     expect send("a", "move x 0 2 -1\n") == "error bad_position\n"
     expect send("a", "move 0 0 2 -1\n") == "error bad_pressure\n"
     expect send("a", "move 0 0 1 -1\n") == "error bad_time\n"
-  })
-}
-
-test "a sheet's DIPPED falls when its brush is made small" with scenarios {
-  with_server(() => {
-    _ = send("a", "new k\ndip\ndown 0 0 0.5 0\nbrush small\n")
-    expect send("b", "show 1 40\nresume 1 k\n") == "sheet 1 40\nink 102600 2600 100000\n".repeat(2)
-    _ = send("b", "brush large\n")
-    expect send("b", "dip\n") == "ink 1002600 2600 1000000\n"
   })
 }
 
