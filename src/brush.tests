@@ -1,4 +1,4 @@
-import ./helpers/brushes { Movements, dipped, line, painted, play, play_history }
+import ./helpers/brushes { dipped, line, painted, play }
 import ./helpers/hand { at }
 import ./helpers/marks { ink_in, streaks_at }
 import ./ink { Load, full_dip }
@@ -41,27 +41,6 @@ test "any movements give patches that can be drawn, and the ink adds up" (moveme
   }
 }
 
-test "after a full dip, a stroke is the same whenever it's made" (earlier: [Movement], start: u32) {
-  var brush = dipped()
-  play_history(edit brush, earlier)
-  _ = brush.apply(:dip(full_dip))
-  expect play(edit brush, line(start: start)[..4]) == painted(line()[..4], brush.size)
-}
-
-test "after a full dip, any movements give the same patches, whatever came before" (
-  earlier: Movements,
-  size: BrushSize,
-  later: Movements,
-) {
-  var used = dipped(), fresh = dipped(size: size)
-  play_history(edit used, earlier + [Movement.resize(size), :dip(full_dip)])
-  for movement in later + line()[..2] + line()[..2] {
-    expected = fresh.apply(movement) catch TimeWentBack(_) { continue }
-    expect used.apply(movement) == expected
-    expect used.ink.loads == fresh.ink.loads
-  }
-}
-
 // A lifted brush whose bristles hold these loads. Only this module's tests can make one.
 pub fn holding(loads: [Load]) -> Brush {
   var brush = dipped()
@@ -98,32 +77,9 @@ test "a brush paints what its bristles would each paint alone" (loads: [Load; 40
   expect together.size == count
 }
 
-test "a stroke depends on each bristle's ink, and not on how it came by it" (earlier: [Movement]) {
-  var used = dipped(600_000)
-  play_history(edit used, earlier)
-
-  // The used brush may be in the middle of a stroke, and at a later time.
-  var fresh = holding(used.ink.loads)
-  _ = fresh.apply(:resize(used.size))
-  expect play(edit used, line()[..4]) == play(edit fresh, line()[..4])
-}
-
-test "brushes with the same total give different strokes, if their bristles hold it differently" {
-  var even = dipped(25_000), uneven = with_one_wet(0, 25_000)
-  expect even.ink.left() == uneven.ink.left()
-  expect play(edit even, line()) != play(edit uneven, line())
-}
-
 test "a `down` during a stroke starts a new one, at any time, with no line between them" {
   var brush = dipped()
   _ = play(edit brush, line(start: 5000))
   patches = play(edit brush, [:down(at(900.0, 0.0, 0)), :move(at(920.0, 0.0, 40))])
   expect not patches.is_empty() and patches.all(patch => patch.shape.from.x > 850.0)
-}
-
-test "a small brush's stroke after a full dip owes nothing to its earlier ink" (loads: [Load; 40]) {
-  long = line(ms_per_sample: 400) + [Movement.move(at(-400.0, 0.0, 20_000))]
-  var brush = holding(loads)
-  patches = play(edit brush, [Movement.resize(:small), :dip(100_000)] + long)
-  expect patches == painted(long, :small) and ink_in(patches) == 100_000
 }

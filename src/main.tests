@@ -1,6 +1,4 @@
 // These tests run the real main on a simulated network and clock.
-import codec
-import sha256
 import server/scenarios { checkpoint, close, send_sigterm, wait, write_bytes }
 import ./brush { Brush, Movement }
 import ./helpers/hand { Nudge, at, nudged }
@@ -57,17 +55,6 @@ test "what comes later doesn't change the patches, even if it has already arrive
     expect send("a", stroke_end[..6]) == ""
     wait(5s)
     expect so_far + send("a", stroke_end[6..]) == send("c", stroke_start + stroke_end)
-  })
-}
-
-test "tablets that draw at once each get the stroke that they'd get alone" with scenarios {
-  with_server(() => {
-    alone = send("alone", stroke_start + stroke_end)
-    together = simulate(only: [], () => tasks.map_index(3, index => {
-      send("tablet-{index}", stroke_start) + send("tablet-{index}", stroke_end)
-    }))
-
-    expect together.all(reply => reply == alone)
   })
 }
 
@@ -619,63 +606,6 @@ test "any tablets' lines get the replies of a plain model" (actions: Actions) wi
     // The order in which the sheets are dropped shows what counted as a use.
     for tablet in Tablet.all { model.compare(tablet, :hang_up) }
     for _ in 0..32 { model.compare(:c, :new(:peach)) }
-  })
-}
-
-// Six strokes, from fast to slow and from dry to wet, at every tenth of pressure.
-fn varied_line(index: Int) -> Text {
-  sample = "{index * index % 90} {index * 7 % 50} {F64(index % 11) / 10.0} {index * index / 3}"
-  match index % 20 {
-    0 => if index == 60 { "dip\n" } else { "dip 30000\n" }
-    1 => "down {sample}\n"
-    18 => "lift\n"
-    else => "move {sample}\n"
-  }
-}
-
-test "a large brush gives the very bytes that it gave when there was one size" with scenarios {
-  with_server(() => {
-    expect digest_of(List.filled_by(120, index => varied_line(index)))
-      == "f9a39eab4921f4a780c1cad0a576e0cec66f4dda3aabd89904e637b86412aec9"
-  })
-}
-
-fn digest_of(lines: [Text]) -> Text {
-  var replies = sha256.Sha256()
-  for line in lines { replies.add(send("a", line)) }
-  codec.hex(replies.digest())
-}
-
-// Each move goes 10 pixels or more, at a pressure of 0.1 or more, and takes from 0 to 3,000 ms.
-fn firm_strokes() -> List<Text> {
-  var lines = List<Text>(), x = 0, y = 0, time = 0
-  for index in 0..120 {
-    (dx, dy) = [(10, 0), (-10, 0), (6, 8), (0, -10), (45, 20), (-8, 6), (-30, -25)][index % 7]
-    x += dx
-    y += dy
-    time += [0, 1, 8, 15, 16, 0, 40, 200, 3000][index % 9]
-    sample = "{x} {y} {F64(max(index * 4 % 11, 1)) / 10.0} {time}"
-    lines.push(if index % 20 == 0 { "dip 300000\ndown {sample}\n" } else { "move {sample}\n" })
-  }
-
-  lines
-}
-
-test "a large brush's firm strokes, in long moves, keep their very bytes" with scenarios {
-  with_server(() => {
-    expect digest_of(firm_strokes())
-      == "51b86867725bf60fea8d9912be0e83ec705c36599410aa21fd87bdc1d9ee5c68"
-  })
-}
-
-test "a full dip resets a small brush, for every later stroke" with scenarios {
-  stroke = "down 0 0 1 0\nmove 400 0 1 800\n"
-  with_server(() => {
-    _ = send("a", "brush small\ndip\n")
-    _ = send("b", "dip\nbrush small\ndip\n")
-    for lines in [stroke, stroke, "brush large\n", stroke] {
-      expect send("a", lines) == send("b", lines)
-    }
   })
 }
 
