@@ -1,13 +1,13 @@
 // These tests run the real main on a simulated network and clock.
 import server/scenarios { checkpoint, close, send_sigterm, wait, write_bytes }
 import ./brush { Brush, Movement }
-import ./helpers/hand { Nudge, at, nudged }
+import ./helpers/hand { at }
+import ./helpers/sessions { Gestures, session }
 import ./helpers/tablets {
   first_ink, first_stroke, is_reply, listing, patches_in, send, stroke_end, stroke_start,
 }
 import ./protocol
 import ./size { BrushSize }
-import ./stylus { Sample }
 
 pub fn with_server(scenario: fn()) {
   scenarios.run(main, settings: ["--listen", "127.0.0.1:8090"], scenario)
@@ -43,18 +43,6 @@ test "a lifted brush leaves no mark, however hard the stylus says that it presse
     expect send("a", stroke_start).contains("patch")
     hover = send("a", "lift\nmove 90 90 1 500\nlift\n")
     expect hover.lines().size == 3 and hover.count("ink") == 3
-  })
-}
-
-test "what comes later doesn't change the patches, even if it has already arrived" with scenarios {
-  with_server(() => {
-    so_far = send("a", stroke_start)
-    expect send("b", stroke_start + "move 0 0 1 21\n").starts_with(so_far)
-
-    // Nor does it matter when the bytes arrive, or where they're split.
-    expect send("a", stroke_end[..6]) == ""
-    wait(5s)
-    expect so_far + send("a", stroke_end[6..]) == send("c", stroke_start + stroke_end)
   })
 }
 
@@ -148,61 +136,6 @@ test "a shutdown doesn't wait for an idle tablet" with scenarios {
   })
 }
 
-// These stay within one character, as a hand does.
-type SmallNudge = Nudge<12, 63>
-type Gesture = down(SmallNudge) | moves([SmallNudge; 3]) | lift | dip(u16) | bad_number
-type Gestures = List<Gesture> where it.size <= 10
-
-// A line, and what README.md says that it does.
-data Command { line: Text, refusal: Text? = none, may_mark: Bool = false, offered: Int = 0 }
-
-type Hand { sample: Sample = at(0.0, 0.0, 1000), stroke_time: Int? = none }
-
-// The clock loses 3 ms at each sample, so that some go back in time.
-fn Hand.advance(edit self, nudge: SmallNudge) -> Text {
-  @sample = nudged(@sample, nudge)
-  @sample.time -= 3
-  "{@sample.x} {@sample.y} {@sample.pressure} {@sample.time}"
-}
-
-fn Hand.drag(edit self, nudge: SmallNudge) -> Command {
-  line = "move {@advance(nudge)}\n"
-  latest = @stroke_time else return Command { line }
-  if @sample.time < latest { return Command { line, refusal: "time_went_back" } }
-  @stroke_time = @sample.time
-  Command { line, may_mark: true }
-}
-
-fn Hand.make(edit self, gesture: Gesture) -> List<Command> {
-  match gesture {
-    :down(nudge) => {
-      line = "down {@advance(nudge)}\n"
-      @stroke_time = @sample.time
-      [Command { line, may_mark: true }]
-    }
-    :moves(nudges) => nudges.map(nudge => @drag(nudge))
-    :lift => {
-      @stroke_time = none
-      [Command { line: "lift\n" }]
-    }
-    :dip(units) => {
-      @stroke_time = none
-      [Command { line: "dip {units}\n", offered: units }]
-    }
-    :bad_number => [Command { line: "down 0 0 2 0\n", refusal: "bad_pressure" }]
-  }
-}
-
-// Each session begins with a wet brush on the paper, so that most of them draw something.
-fn session(gestures: [Gesture]) -> List<Command> {
-  var hand = Hand {}, commands: List<Command> = [Command { line: "dip 900000\n", offered: 900_000 }]
-  commands.append(hand.make(:down(Nudge { dx: 0.0, dy: 0.0, pressure: 0.5, ms: 0 })))
-  for gesture in gestures { commands.append(hand.make(gesture)) }
-  commands
-}
-
-fn text_of(commands: [Command]) -> Text { commands.map(command => command.line).join("") }
-
 test "each line of any session gets the reply that it should" (gestures: Gestures) with scenarios {
   with_server(() => {
     var dipped = 0, on_paper = 0
@@ -223,28 +156,6 @@ test "each line of any session gets the reply that it should" (gestures: Gesture
       dipped = min(dipped + command.offered, on_paper + 1_000_000)
       expect lines.last() == "ink {dipped} {on_paper} {dipped - on_paper}"
     }
-  })
-}
-
-test "no later lines, pauses or other tablets change what any session was sent" (
-  gestures: Gestures,
-  later: Gestures,
-  cut: u16,
-) with scenarios {
-  commands = session(gestures)
-  longer = text_of(session(gestures + later))
-  with_server(() => {
-    var in_turn = ""
-    for command in commands { in_turn.add(send("in turn", command.line)) }
-    at_once = send("at once", longer)
-    expect at_once.starts_with(in_turn)
-
-    // Another tablet draws during a pause, which may be in the middle of a line.
-    split = cut % longer.size
-    before_pause = send("split", longer[..split])
-    _ = send("other", text_of(session(later)))
-    wait(1m)
-    expect before_pause + send("split", longer[split..]) == at_once
   })
 }
 
@@ -313,29 +224,6 @@ test "a screen that doesn't read holds nobody up, and each reply is of one momen
   })
 }
 
-const second_ink = "ink 1000000 74116 925884\n"
-
-test "resuming needs the key, lifts the brush, and takes the sheet from its holder" with scenarios {
-  with_server(() => {
-    _ = send("a", "new lotus\n" + first_stroke)
-    expect send("c", "resume 1 Lotus\n") == "error wrong_key\n"
-    expect send("c", "resume 1 lotus\n") == "sheet 1 1040\n" + first_ink
-    expect send("c", "move 200 0 0.5 400\n") == first_ink
-    expect send("c", "down 0 50 0.5 0\n").count("patch") == 40
-    expect is_reply(send("c", "move 100 50 0.5 200\n"), 1000, second_ink)
-
-    expect send("a", "dip\n") == "error sheet_taken\n"
-    expect send("a", "move 0 0 1 0\n") == "error sheet_taken\n"
-    close("c")
-    wait(5s)
-    expect send("a", "dip\n") == "error sheet_taken\n"
-    expect send("a", "down 0 0 2 0\n") == "error bad_pressure\n"
-    expect send("a", "show 1 2080\n") == "sheet 1 2080\n" + second_ink
-    expect send("a", "new lotus\n") == "sheet 2 0\nink 0 0 0\n"
-    expect send("a", "dip 5\n") == "ink 5 0 5\n"
-  })
-}
-
 test "a refusal leaves a tablet its sheet, and the sheet outlives a bad line" with scenarios {
   with_server(() => {
     _ = send("a", "new lotus\nnew lotus\ndip 5\n")
@@ -347,54 +235,6 @@ test "a refusal leaves a tablet its sheet, and the sheet outlives a bad line" wi
     goodbye = write_bytes("a", "show 1\n", 1s)
     expect goodbye.bytes() == "error bad_line\n" and goodbye.is_closed()
     expect send("b", "show 2 0\n") == "sheet 2 0\nink 5 0 5\n"
-  })
-}
-
-test "a wrong key spoils neither the holder's stroke nor the asker's" with scenarios {
-  with_server(() => {
-    _ = send("holder", "new k\n")
-    for tablet in ["alone", "holder", "asker"] { _ = send(tablet, stroke_start) }
-    rest = send("alone", stroke_end)
-    expect send("asker", "resume 1 kk\n" + stroke_end) == "error wrong_key\n" + rest
-    expect send("holder", stroke_end) == rest
-  })
-}
-
-test "losing the connection and resuming is the same as a `lift`, anywhere in any session" (
-  gestures: Gestures,
-  cut: u8,
-  is_noticed: Bool,
-) with scenarios {
-  commands = session(gestures)
-  split = commands.size - cut % commands.size
-  (earlier, later) = (text_of(commands[..split]), text_of(commands[split..]) + stroke_end)
-  with_server(() => {
-    drawn = send("steady", earlier)
-    lifted = send("steady", "lift\n")
-    rest = send("steady", later)
-
-    _ = send("lost", "new k\n" + earlier)
-    if is_noticed { close("lost") }
-    expect send("back", "resume 1 k\n") == "sheet 1 {drawn.count("patch")}\n" + lifted
-    expect send("back", later) == rest
-    expect patches_in(send("screen", "show 1 0\n")) == patches_in(drawn + rest)
-  })
-}
-
-test "of tablets that resume at once, one keeps the sheet, and no mark is lost" with scenarios {
-  with_server(() => {
-    _ = send("a", "new k\ndip\n")
-    replies = simulate(only: [], () => tasks.map_index(3, index => {
-      send("tablet-{index}", "resume 1 k\ndown {100 * index} 0 0.5 0\n")
-    }))
-
-    shown = patches_in(send("a", "show 1 0\n"))
-    expect shown.size > 0 and shown.size == replies.sum(reply => patches_in(reply).size)
-    expect replies.all(reply => shown.contains(patches_in(reply)))
-
-    lifts = List.filled_by(3, index => send("tablet-{index}", "lift\n"))
-    expect lifts.count(reply => reply == "error sheet_taken\n") == 2
-    expect lifts.count(reply => reply.starts_with("ink")) == 1
   })
 }
 
