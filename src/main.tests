@@ -1,8 +1,8 @@
-// These tests run the real main on a simulated network and clock.
+// How connections begin and end, and how their lines are read. The other rules are in rules/.
 import server/scenarios { checkpoint, close, send_sigterm, wait, write_bytes }
-import ./helpers/sessions { Gestures, session }
 import ./helpers/tablets { send, stroke_end, stroke_start }
 
+// Runs the real main on a simulated network and clock.
 pub fn with_server(scenario: fn()) {
   scenarios.run(main, settings: ["--listen", "127.0.0.1:8090"], scenario)
 }
@@ -15,28 +15,11 @@ test "each tablet dips its own brush" with scenarios {
   })
 }
 
-test "the ink in the patches that were sent, plus what's left, is what was dipped" with scenarios {
+test "a tablet that reconnects gets a dry, lifted brush" with scenarios {
   with_server(() => {
-    var on_paper = 0
-    lines = send("a", stroke_start + stroke_end)
-    for line in lines.lines() {
-      if line.words().list() is ["patch", _, _, _, _, _, _, units] {
-        on_paper += units.to_int() else panic("not a whole number")
-      } else {
-        expect line == "ink 1000000 {on_paper} {1_000_000 - on_paper}"
-      }
-    }
-
-    expect on_paper > 0 and lines.count("ink") == 5
-  })
-}
-
-test "a lifted brush leaves no mark, however hard the stylus says that it presses" with scenarios {
-  with_server(() => {
-    expect send("a", "dip 80\nmove 5 5 1 0\n") == "ink 80 0 80\nink 80 0 80\n"
-    expect send("a", stroke_start).contains("patch")
-    hover = send("a", "lift\nmove 90 90 1 500\nlift\n")
-    expect hover.lines().size == 3 and hover.count("ink") == 3
+    _ = send("a", stroke_start)
+    close("a")
+    expect send("a", stroke_end) == "ink 0 0 0\nink 0 0 0\n"
   })
 }
 
@@ -50,11 +33,11 @@ test "a bad number is refused without spoiling the stroke" with scenarios {
   })
 }
 
-test "a tablet that reconnects gets a dry, lifted brush" with scenarios {
+test "the leftmost bad word is named" with scenarios {
   with_server(() => {
-    _ = send("a", stroke_start)
-    close("a")
-    expect send("a", stroke_end) == "ink 0 0 0\nink 0 0 0\n"
+    expect send("a", "move x 0 2 -1\n") == "error bad_position\n"
+    expect send("a", "move 0 0 2 -1\n") == "error bad_pressure\n"
+    expect send("a", "move 0 0 1 -1\n") == "error bad_time\n"
   })
 }
 
@@ -73,6 +56,25 @@ test "a line may have 256 bytes besides its ending, and no more" with scenarios 
     expect send("a", "dip 7".pad_end(256) + ending) == "ink 7 0 7\n"
     reply = write_bytes("a", "dip 7".pad_end(257) + ending, 1s)
     expect reply.bytes() == "error bad_line\n" and reply.is_closed()
+  })
+}
+
+test "a last line with no ending is ignored" with scenarios {
+  sheet = "sheet 1 40\nink 1002600 2600 1000000\n"
+  with_server(() => {
+    _ = send("a", "new k\ndip\ndown 0 0 0.5 0\nbrush small\n")
+    _ = send("b", "resume 1 k\nbrush large\ndip\n")
+    expect send("c", "resume 1 k\nbrush small") == sheet
+    close("c")
+    wait(5s)
+    expect send("d", "show 1 40\n") == sheet
+  })
+}
+
+test "a browser's connection is closed with no reply" with scenarios {
+  with_server(() => {
+    reply = write_bytes("browser", "GET / HTTP/1.1\r\n\r\n", 1s)
+    expect reply.is_closed() and reply.bytes().is_empty()
   })
 }
 
@@ -127,55 +129,5 @@ test "a shutdown doesn't wait for an idle tablet" with scenarios {
     expect since.exit_codes() == [0]
     elapsed_ms = checkpoint().at - since.at
     expect elapsed_ms < 1000
-  })
-}
-
-test "each line of any session gets the reply that it should" (gestures: Gestures) with scenarios {
-  with_server(() => {
-    var dipped = 0, on_paper = 0
-    for command in session(gestures) {
-      reply = send("a", command.line)
-      if command.refusal is some(refusal) {
-        expect reply == "error {refusal}\n"
-        continue
-      }
-
-      lines = reply.lines()
-      expect command.may_mark or lines.size == 1
-      for line in lines[..lines.size - 1] {
-        ["patch", _, _, _, _, _, _, units] = line.words().list() else panic("not a patch")
-        on_paper += units.to_int() else panic("not a whole number")
-      }
-
-      dipped = min(dipped + command.offered, on_paper + 1_000_000)
-      expect lines.last() == "ink {dipped} {on_paper} {dipped - on_paper}"
-    }
-  })
-}
-
-test "the leftmost bad word is named" with scenarios {
-  with_server(() => {
-    expect send("a", "move x 0 2 -1\n") == "error bad_position\n"
-    expect send("a", "move 0 0 2 -1\n") == "error bad_pressure\n"
-    expect send("a", "move 0 0 1 -1\n") == "error bad_time\n"
-  })
-}
-
-test "a last line with no ending is ignored" with scenarios {
-  sheet = "sheet 1 40\nink 1002600 2600 1000000\n"
-  with_server(() => {
-    _ = send("a", "new k\ndip\ndown 0 0 0.5 0\nbrush small\n")
-    _ = send("b", "resume 1 k\nbrush large\ndip\n")
-    expect send("c", "resume 1 k\nbrush small") == sheet
-    close("c")
-    wait(5s)
-    expect send("d", "show 1 40\n") == sheet
-  })
-}
-
-test "a browser's connection is closed with no reply" with scenarios {
-  with_server(() => {
-    reply = write_bytes("browser", "GET / HTTP/1.1\r\n\r\n", 1s)
-    expect reply.is_closed() and reply.bytes().is_empty()
   })
 }
