@@ -1,11 +1,16 @@
 # Brush strokes from a stylus
 
-A TCP server that turns a stylus's movements into brush marks. It smooths the path and drags 40 bristles along it, each with its own ink. They spread under pressure, trail through turns, pool when they're slow, and break into streaks when they're fast or nearly dry. The brush can be large, or small for accents and a signature. The server can keep each visitor's sheet, to resume later or to show on other screens.
+A calligrapher at a New Year stall in Hanoi lets waiting visitors practice on a tablet, before she writes their chosen word on paper. This is the TCP server behind that tablet. The tablet sends it the stylus's movements, and gets back the brush marks to draw.
+
+The server smooths the path and drags 40 bristles along it, each with its own ink. They spread under pressure, trail through turns, pool when they're slow, and break into streaks when they're fast or nearly dry. The brush can be large, or small for accents and a signature. The server can also keep each visitor's sheet, to resume later or to show on other screens.
+
+## Paint a stroke
+Build the server and start it. It runs until you press Ctrl-C.
 
     stet build
     tmp/main --listen 127.0.0.1:9000
 
-To paint a stroke into stroke.svg, run this in bash:
+Then run this in bash, in another terminal. It dips the brush, sends one stroke, and saves the marks as stroke.svg, which a browser can open.
 
 ```bash
 exec 3<>/dev/tcp/127.0.0.1/9000
@@ -15,6 +20,8 @@ awk 'BEGIN { print "<svg xmlns=\"http://www.w3.org/2000/svg\" viewBox=\"0 0 600 
   $1 == "patch" { printf "<path d=\"M%s %s L%s %s\" stroke-width=\"%s\" opacity=\"%.3f\"/>\n", $2, $3, $4, $5, $6, $7 / 255 }
   END { print "</svg>" }' <(timeout 1 cat <&3) > stroke.svg
 ```
+
+Before you use it at a stall, read [the limits](#limits).
 
 ## The protocol
 Each connection starts with its own brush, large, dry and lifted. There's no sign-in, and nothing of a connection is kept until it takes a sheet. The tablet sends lines of text, and needn't wait for a reply before the next, as long as it keeps reading.
@@ -79,30 +86,27 @@ These refusals change nothing, and leave the connection open. Malformed words co
 | `error no_sheet` | It was never made, or was dropped. |
 | `error wrong_key` | That isn't the sheet's key. Case matters. |
 | `error sheet_taken` | Another connection resumed the sheet. Movements get this until a `new` or a `resume` succeeds. |
-| `error sheet_full` or `no_room` | See the limits. |
-
-### Limits
-- Once a sheet has 200,000 patches or more, `down` and `move` get `sheet_full`. The movement that reaches the limit is answered and kept in full.
-- The server keeps 32 sheets. Beyond that, `new` drops the unheld sheet that has gone longest unused, or gets `no_room` if all 32 are held, counting the asker's. A use is an accepted `new`, `resume` or movement. `show` isn't one.
-- A tablet that vanishes without closing its connection holds its sheet for up to 30 minutes. `resume` works meanwhile, but the sheet can't be dropped to make room.
-- Sheets end when the server stops, and numbers then start again.
-- 32 full sheets take about 330 MB, so give the server at least 512 MB. If it runs short, it closes the connections that use sheets, and may need a restart.
+| `error sheet_full` or `no_room` | See [the limits](#limits). |
 
 ### To resume
 Remember the sheet's number and key. If the Wi-Fi drops, connect again and send `resume`. If COUNT is more than the patches that you have, `show` sends the ones that you missed. Then carry on with a `down`.
 
 ```bash
+key=$(od -An -N16 -tx1 /dev/urandom | tr -d ' \n')
 exec 3<>/dev/tcp/127.0.0.1/9000
-printf '%s\n' 'new lotus' dip 'down 0 0 0.5 0' >&3
+printf '%s\n' "new $key" dip 'down 0 0 0.5 0' >&3
 read -r _ number _ <&3
+grep -m 3 '^ink' <&3 > /dev/null  # This waits for all three replies.
 
 exec 4<>/dev/tcp/127.0.0.1/9000
-echo "resume $number lotus" >&4
-head -2 <&4  # sheet 1 40, and ink 1000000 2600 997400
+echo "resume $number $key" >&4
+head -2 <&4
 ```
 
+If that's the server's first sheet, this prints `sheet 1 40` and `ink 1000000 2600 997400`.
+
 ### To watch
-Find the sheet with `sheets`. Then keep sending `show`, with FROM as the number of patches that you have so far. This prints sheet 1's patches as they're drawn:
+Find the sheet with `sheets`. Then keep sending `show`, with FROM as the number of patches that you have so far. This prints sheet 1's patches as they're drawn, until you press Ctrl-C:
 
 ```bash
 exec 5<>/dev/tcp/127.0.0.1/9000
@@ -117,6 +121,16 @@ while read -r word rest <&5; do
   esac
 done
 ```
+
+## Limits
+- **The network has to be trusted.** Anyone who can connect can see every sheet, and can drop every unheld one by sending `new`. Wrong keys aren't slowed, so a short key is quick to guess.
+- **Give each sheet a fresh, long key.** Sheets end when the server stops, and their numbers start again after a restart. So a tablet that reuses a key could resume another visitor's sheet.
+- **A sheet can fill after 40 to 80 seconds of writing** that's reported every 8 ms. Once it has 200,000 patches or more, `down` and `move` get `sheet_full`. The movement that reaches the limit is answered and kept in full.
+- **The server keeps 32 sheets.** Beyond that, `new` drops the unheld sheet that has gone longest unused, or gets `no_room` if all 32 are held, counting the asker's. A use is an accepted `new`, `resume` or movement, and `show` isn't one.
+- **A tablet that vanishes holds its sheet for up to 30 minutes,** if it doesn't close its connection. `resume` works meanwhile, but the sheet can't be dropped to make room.
+- **Give the server at least 512 MB,** since 32 full sheets take about 330 MB. With 256 MB, tablets are cut off from about the 22nd full sheet, with no error line, and the server may need a restart.
+- **With 512 MB there are 64 connections,** and the next gets `server_full`. One whose sheet was resumed elsewhere keeps its place until it closes.
+- **The tablet's clock should tick every few milliseconds.** At 16 ms a fast stroke has faint bands, and at 50 it's a string of beads.
 
 ## What's proved and what's tested
 **Proved, of the ink and the marks:**

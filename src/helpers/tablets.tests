@@ -1,5 +1,4 @@
 // What tablets send to a simulated server, and what they get back.
-
 import server/scenarios { write_bytes }
 
 // Sends text on the named connection, which stays open, and returns what arrives within a second.
