@@ -133,60 +133,52 @@ done
 - **The tablet's clock should tick every few milliseconds.** At 16 ms a fast stroke has faint bands, and at 50 it's a string of beads.
 
 ## What's proved and what's tested
-**Proved, of the ink and the marks:**
-- The ink laid down plus the ink left equals the ink dipped, and the ink laid down is exactly what the patches hold.
-- Every patch holds some ink, and a dry brush leaves nothing.
-- Only a dip adds ink, and it adds what was offered or what fits.
-- A small brush never holds more than 100,000 units, or 2,500 in a bristle.
-- A dip is shared among the bristles in proportion to their room. Each gets at least its share, rounded down, and never less than a fuller one gets. None gets more than it has room for, and a full dip fills them all.
-- Every brush starts large, and only `brush` changes its size. That lifts it, so a stroke has one size from start to end. Each bristle keeps as much of its ink as fits, and nothing else lowers DIPPED.
-- Each bristle paints with its own ink, just as it would alone, and ink never passes from one to another.
-- A lifted brush leaves no mark, and only `down` puts it back on the paper.
-- The reply to a move has no patches if that move and the sample before it both have a pressure of 0.
-- Two brushes of one size, with the same ink in each bristle, give the same patches for the same `down` and moves, whatever they did before. The same LEFT isn't enough.
-- After a full dip at a given size, the same movements give the same patches in every later stroke, whatever the brush did before.
-- One movement gives at most 10,240 patches.
+`stet prove --thorough` checks the proofs, which cover every input. `stet test --thorough --scripts` runs the tests.
 
-**Proved, of each step that reads or changes the sheets:**
-- A sheet's brush does just what a connection's own would. Each movement's patches are added once, in order, after the older ones, and their ink adds up to the sheet's LAID.
-- `show` gives exactly the patches asked for, with that sheet's count and account, and changes nothing. So watching never changes which sheets are kept.
-- A kept sheet's patches and brush change only by a `resume` with its key, or a movement from its holder.
-- A sheet has one holder at a time. Only `new`, or a `resume` with its key, makes a holder, and an earlier holder can't draw on it again without resuming.
-- Resuming does to the brush exactly what `lift` does, and letting go of a sheet does nothing to it.
-- The limits of 200,000 patches and 32 sheets hold as above, and the sheets refuse a step just when they should. A sheet is never dropped while there's room, while it's held, or ahead of an unheld one that has gone longer unused. Numbers aren't reused.
+### What's proved
+**The ink adds up.** The ink laid down plus the ink left equals the ink dipped, and the ink laid down is exactly what the patches hold. Every patch holds some, so a dry brush leaves nothing. Each bristle paints with its own ink, just as it would alone.
 
-**Proved, of a connection:**
-- Its own brush starts dry and lifted, and only its own lines change it.
-- Each line gets one reply, before the next is read. So a later line can't change a patch that was sent.
-- A well-formed line is read as it was written. Any other line is refused, and changes nothing.
-- A movement of its own brush is refused only if it's a `move` that goes back in time within a stroke. That changes nothing either.
-- The only refusal of a line that closes the connection is `bad_line`, and it's sent before the close. A bad number, size or key gets another error, unless the line isn't UTF-8 or is too long.
-- A movement's reply is just its patches, in order, and then the account, or else one `error` line.
-- It asks the sheets for nothing but what the line says, and draws only on the sheet that it holds. The patches, counts and ink that it reports for a sheet are what the sheets answered.
-- `show` writes each patch as the very line that a movement does.
+**A lifted brush leaves no mark,** and only `down` puts it back on the paper. The reply to a move has no patches either, if that move and the sample before it both have a pressure of 0.
 
-The compiler also checks that patches are worked out from the movement and the brush alone, with no clock, outside randomness or shared state. So the same movements on a new connection give the same replies, whatever other tablets do.
+**A patch that was sent never changes.** Each line gets one reply, before the next is read. A movement's reply is just its patches, in order and at most 10,240 of them, and then the account, or else one `error` line.
 
-**Where the proofs stop:**
-- They cover lines of up to 256 bytes, from when a line has been read to when its reply is ready to send. They don't say that a reply arrives, or that a connection stays open. One that begins as HTTP or TLS is closed with no reply, and so is one whose line fails at run time.
-- The sheets' rules and a connection's are proved apart, and what joins them is only tested. That includes refusals: it isn't proved that a tablet gets an error about a sheet only when the sheets refused its line, or that it gets the right one.
+**The same movements give the same stroke,** at one size and with the same ink in each bristle, whatever the brush did before. The same LEFT isn't enough, but a full dip is, for every later stroke. The compiler also checks that patches are worked out with no clock, outside randomness or shared state. A connection's own brush starts large, dry and lifted, and only its own lines change it.
+
+**A sheet keeps just what was drawn on it.** Its brush does what a connection's own would. Each movement's patches are added once, in order, and their ink adds up to the sheet's LAID. `show` gives exactly the patches asked for, as the very lines that a movement gives, with the sheet's count and account. It changes nothing, so watching never decides which sheets are kept.
+
+**Nobody changes a kept sheet without its key.** A sheet has one holder at a time, made by `new` or by a `resume` with its key, and only the holder's movements draw on it. Resuming does to the brush exactly what `lift` does, and letting go does nothing to it.
+
+**A sheet isn't dropped early.** The limits of 200,000 patches and 32 sheets hold as above, and the sheets refuse a request just when they should. None is dropped while there's room, while it's held, or ahead of an unheld one that has gone longer unused. A running server never reuses a number.
+
+**A dip adds what was offered or what fits,** and nothing else adds ink. Each bristle gets at least its share, in proportion to its room and rounded down. It never gets more than its room, or less than a fuller one does, and a full dip fills them all.
+
+**A stroke has one size.** Only `brush` changes the size, and that lifts the brush. Each bristle keeps as much ink as fits, and nothing else lowers DIPPED. A small brush never holds more than 100,000 units, or 2,500 in a bristle.
+
+**A line is read as it was written, or else refused without changing anything.** The sheets are asked for nothing but what it says. A well-formed movement of a connection's own brush is refused only if it's a `move` that goes back in time within a stroke. The only refusal of a line that closes the connection is `bad_line`, which is sent first. A bad number, size or key gets another error, unless the line isn't UTF-8 or is too long.
+
+### Where the proofs stop
+- They cover lines of up to 256 bytes, from when a line has been read to when its reply is ready to send. They don't say that a reply arrives, or that a connection stays open. One that begins as HTTP or TLS is closed with no reply.
+- The sheets' rules and a connection's are proved apart. The patches, counts and ink that a connection reports are proved to be what the sheets answered, but the code that joins the two is only tested. Nor is it proved that a tablet gets an error about a sheet only when the sheets refused its line, or that it gets the right one.
 - They don't say where a bristle goes, how much ink it asks for, or that every step of the path is painted.
 - They leave it to Stet's library to read and write decimal numbers.
+- It's checked at run time that arithmetic doesn't overflow, and that a stroke's lengths are finite. A failure would close just that connection, with no reply, and leave its sheet as it was.
 
-**Only tested:**
-- That a wet brush marks at all, even in a quick tap, how strokes look at each size, and each patch's shade.
-- That a large brush's firm strokes, in moves of 10 pixels or more, get the same bytes as they always have.
-- The limits on a rest's patches and ink.
-- That later patches don't reach back along a move that had no pressure.
-- That a small brush goes on to use all of its ink.
-- That the brush follows the stylus's path, pressure and speed, after pauses, tremors and jumps too.
-- Which error a bad number, size or key gets, and the reply to `sheets`.
-- That a connection lets go of its sheet when it ends or takes another.
-- That a screen which doesn't read holds nobody up.
-- The limits of 256 bytes and 30 minutes, when a connection closes, and shutting down. `server_full` is tested on a listener that has two places.
-- That replies arrive whole, however the lines are split or delayed, and with other tablets drawing.
+### What's only tested
+**How strokes look** is only tested, at each size. That includes each patch's shade, that the brush follows the stylus's path, pressure and speed, and that a wet brush marks at all, even in a quick tap. It also includes the limits on a rest, that later patches don't reach back along a move with no pressure, and that a small brush goes on to use all of its ink. Two sets of a large brush's strokes are compared with recorded replies, byte for byte.
 
-**Checked at run time:** that arithmetic doesn't overflow, and that a stroke's lengths are finite. A failure would end just that connection, and leave its sheet as it was.
+**How connections behave** is only tested too. Replies arrive whole, however the lines are split or delayed, and with other tablets drawing. A screen that doesn't read holds nobody up, and a connection lets go of its sheet when it ends or takes another. The tests also cover which error a bad word gets, the reply to `sheets`, the limits of 256 bytes and 30 minutes, and shutting down. `server_full` is tested on a listener that has two places.
 
 ## The code
-In src/, talk.stet handles a connection, and protocol.stet its lines. brush.stet applies each movement: path.stet smooths it, bristle.stet says where each bristle goes and how much ink it asks for, ink.stet keeps the account, sharing.stet splits a dip, and patch.stet shades the result. size.stet has what differs between the sizes. stall.stet shares the sheets among connections, rack.stet has the rules for holding and dropping them, sheet.stet is one sheet, and paper.stet stores its patches. refusal.stet lists the errors. track.stet and repeatable.stet are only there for the claims.
+| In src/ | What's there |
+|-|-|
+| main, talk, protocol, refusal, whole | The listener, one connection, its lines and replies, its errors, and whole numbers |
+| brush, size | What each movement does to a brush, and what differs between the sizes |
+| stylus, path, handle | Smoothing the samples, deciding when the handle moves (rests, taps and no pressure), and cutting its curve into steps |
+| bristle, patch | Where each bristle goes and how much ink it asks for, and the shade of its mark |
+| ink, sharing | The account of the ink, and how a dip is split |
+| stall, rack, sheet, paper | Sharing the sheets among connections, the rules for holding and dropping them, one sheet, and its patches |
+| track, repeatable | A model of painting and the rules about two brushes, which are only there for the claims |
+| rules/ | A file of tests for each rule that spans modules, such as rests.tests. A module's own tests are beside it. |
+| helpers/ | What the tests share |
+
+test/run.stet tries the built server with the largest replies, full sheets and many tablets. The spec functions and the models have their own copies of the code's numbers on purpose, so that one slip can't change both.
