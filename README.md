@@ -96,14 +96,14 @@ key=$(od -An -N16 -tx1 /dev/urandom | tr -d ' \n')
 exec 3<>/dev/tcp/127.0.0.1/9000
 printf '%s\n' "new $key" dip 'down 0 0 0.5 0' >&3
 read -r _ number _ <&3
-grep -m 3 '^ink' <&3 > /dev/null  # This waits for all three replies.
+grep -m 3 '^ink' <&3 | tail -1  # This waits for all three replies.
 
 exec 4<>/dev/tcp/127.0.0.1/9000
 echo "resume $number $key" >&4
 head -2 <&4
 ```
 
-If that's the server's first sheet, this prints `sheet 1 40` and `ink 1000000 2600 997400`.
+The first connection prints `ink 1000000 2600 997400`. The second prints `sheet 1 40`, if that's the server's first sheet, and then the same `ink` line.
 
 ### To watch
 Find the sheet with `sheets`. Then keep sending `show`, with FROM as the number of patches that you have so far. This prints sheet 1's patches as they're drawn, until you press Ctrl-C:
