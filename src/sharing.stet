@@ -73,6 +73,7 @@ proof fn rounding_favors_the_rest(
   claim share * (room_left - room) <= (unshared - share) * room
   claim is_enough(share, units, room, total_room)
 
+  // The ink for each unit of room is compared over the room that's left after this share.
   if room_left > 0 {
     prove unshared * total_room * (room_left - room) >= units * room_left * (room_left - room)
   }
